@@ -1,0 +1,42 @@
+import server/scenarios { anonymous, kill, start }
+import ./helpers { put_component, signed_in, with_server }
+
+with scenarios
+
+test "a supplier or a designer registers a component, and it survives a crash" {
+  with_server(() => {
+    expect put_component(signed_in("acme"), "acme/bottle").status() == 201
+    expect put_component(signed_in("dana"), "acme/cap").status() == 201
+
+    kill()
+    start([])
+    renamed = put_component(signed_in("acme"), "acme/cap", "Red cap")
+    expect renamed.status() == 200 and renamed.text_at("name") == "Red cap"
+  })
+}
+
+test "a caller needs a listed token" {
+  with_server(() => {
+    expect put_component(anonymous(), "acme/bottle").status() == 401
+    expect put_component(signed_in("mallory"), "acme/bottle").status() == 401
+  })
+}
+
+test "a component needs a known supplier, a valid code and a name" {
+  with_server(() => {
+    dana = signed_in("dana")
+    expect put_component(dana, "amce/bottle").status() == 404
+    expect put_component(dana, "dana/bottle").status() == 404
+    expect put_component(dana, "acme/big%20bottle").status() == 404
+    expect put_component(dana, "acme/bottle", " ").status() == 400
+  })
+}
+
+test "a competitor is refused just as an unknown supplier is" {
+  with_server(() => {
+    expect put_component(signed_in("acme"), "acme/bottle").status() == 201
+    replies =
+      ["acme/bottle", "acme/jar", "nobody/jar"].map(id => put_component(signed_in("bolt"), id))
+    expect replies.all(reply => reply.status() == 404 and reply.body == replies[0].body)
+  })
+}

@@ -1,0 +1,27 @@
+// What the scenes share. They run the real server on a simulated network, disk and clock.
+import json
+import server/scenarios { Reply, TestClient, as_user }
+import ./main
+
+fn token_of(name: Str) -> Text { "{name}-0123456789abcdef" }
+
+fn token_list(names: [Str]) -> Text { names.map(name => "{name}:{token_of(name)}").join(",") }
+
+// Avocet and Bittern are the access test's suppliers.
+pub fn with_server(scene: fn()) {
+  settings: List<Text> = [
+    "SUPPLIER_TOKENS={token_list(["acme", "acme2", "bolt", "avocet", "bittern"])}",
+    "DESIGNER_TOKENS={token_list(["dana", "dev"])}",
+  ]
+
+  scenarios.run(main.main, settings: settings, scene)
+}
+
+pub fn signed_in(name: Str) -> TestClient {
+  as_user(name).with_header("authorization", "Bearer {token_of(name)}")
+}
+
+// `id` is a supplier and a code, as in "acme/bottle".
+pub fn put_component(client: TestClient, id: Str, name: Str = "A part") -> Reply {
+  client.put("/components/{id}", json.object().put("name", name).finish())
+}
