@@ -6,6 +6,7 @@ import server/saved_state { Tx }
 import server/store
 import ./access
 import ./names { ComponentId, Title }
+import ./paging { Paging }
 
 const max_components_per_supplier = 10_000
 
@@ -26,6 +27,26 @@ pub fn Catalog.register(edit self, caller: SignedIn<Text>, id: ComponentId, name
   is_new = not @components.has(id.key())
   @components.put(id.key(), Component { name })
   is_new
+}
+
+pub data Entry { supplier: Text, code: Text, name: Text }
+
+// Returns none if there's no such component, or if the caller may not know of it.
+pub fn Catalog.find(self, caller: SignedIn<Text>, id: ComponentId) -> Entry? {
+  if not access.may_see(caller, id.supplier) { return none }
+
+  component = try @components.get(id.key())
+  Entry { supplier: id.supplier, code: id.code, name: component.name }
+}
+
+// Lists the components that the caller may see.
+pub fn Catalog.list(self, caller: SignedIn<Text>, paging: Paging) -> store.Page<Entry> {
+  // A supplier's walk never touches a competitor's rows, so its cursor and its time don't either.
+  is_designer = caller.role == access.designer_role
+  rows = if is_designer { @components.all() } else { @components.all().under(caller.id) }
+  rows.page<Entry>(paging.from, paging.limit, ((supplier, code), component) => {
+    Entry { supplier, code, name: component.name }
+  })
 }
 
 pub fn check_rules(before: Catalog, after: Catalog, edit tx: Tx) {

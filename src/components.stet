@@ -5,14 +5,36 @@ import server/http { Request, Response, SignedIn }
 import server/verbs { Verbs }
 import ./access
 import ./names { Code, ComponentId, Title }
+import ./catalog { Entry }
+import ./paging { PageReply, Paging }
 import ./state { database }
 
 pub fn add_routes(edit router: http.Router<Text>) {
+  router.read("GET /components", list)
+  router.read("GET /components/:supplier/:code", show)
   router.write("PUT /components/:supplier/:code", register)
 }
 
-data NewComponent is Json { name: Title }
 data ComponentReply is Json { supplier: Text, code: Text, name: Text }
+
+fn component_reply(entry: Entry) -> ComponentReply {
+  ComponentReply { supplier: entry.supplier, code: entry.code, name: entry.name }
+}
+
+fn list(caller: SignedIn<Text>, request: Request, paging: Paging) -> PageReply<ComponentReply> {
+  database.read(request, state => {
+    page = state.catalog.list(caller, paging)
+    PageReply { items: page.items.map(entry => component_reply(entry)), next: page.next }
+  })
+}
+
+fn show(caller: SignedIn<Text>, request: Request, supplier: Code, code: Code) -> ComponentReply {
+  database.read(request, state => {
+    component_reply(error.found(state.catalog.find(caller, ComponentId { supplier, code })))
+  })
+}
+
+data NewComponent is Json { name: Title }
 
 fn register(
   caller: SignedIn<Text>,

@@ -40,3 +40,36 @@ test "a competitor is refused just as an unknown supplier is" {
     expect replies.all(reply => reply.status() == 404 and reply.body == replies[0].body)
   })
 }
+
+test "a supplier sees its own components, and a designer sees everyone's" {
+  with_server(() => {
+    (acme, dana) = (signed_in("acme"), signed_in("dana"))
+    for id in ["acme/bottle", "acme/cap", "acme2/lid", "bolt/box"] {
+      expect put_component(dana, id).status() == 201
+    }
+
+    expect acme.get("/components").int_at("items.size") == 2
+    expect dana.get("/components").int_at("items.size") == 4
+    expect acme.get("/components/acme/cap").text_at("name") == "A part"
+    expect dana.get("/components/bolt/box").status() == 200
+
+    (hidden, absent) = (acme.get("/components/bolt/box"), acme.get("/components/bolt/none"))
+    expect hidden.status() == 404 and hidden.body == absent.body
+  })
+}
+
+test "a list comes in pages, and someone else's cursor shows nothing of theirs" {
+  with_server(() => {
+    (acme, dana) = (signed_in("acme"), signed_in("dana"))
+    for id in ["acme/bottle", "acme/cap", "bolt/box", "bolt/tape"] { _ = put_component(dana, id) }
+
+    cursor = acme.get("/components?limit=1").text_at("next")
+    last = acme.get("/components?limit=1&from={cursor}")
+    expect last.text_at("items.0.code") == "cap" and last.json_at("next") == "null"
+
+    for client in [dana, signed_in("bolt")] {
+      borrowed = client.get("/components?limit=1").text_at("next")
+      expect not acme.get("/components?from={borrowed}").contains("bolt")
+    }
+  })
+}

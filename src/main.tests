@@ -1,0 +1,38 @@
+// These tests find every route by themselves, including any that's added later.
+import server/access_test { Customer }
+import server/request_search
+import server/scenarios { anonymous }
+import server/two_worlds
+import ./helpers { put_component, signed_in, with_server }
+
+with scenarios
+
+fn set_up_supplier(name: Str) -> Customer {
+  supplier = signed_in(name)
+  expect put_component(supplier, "{name}/{name}-bottle", "{name} bottle").status() == 201
+  Customer { people: [supplier], staff: [signed_in("dana")] }
+}
+
+test "each route keeps suppliers apart" {
+  set_time_limit(5m)
+  access_test.run(with_server, set_up_supplier)
+}
+
+test "no sequence of requests breaks a rule" (seed: request_search.Seed) {
+  request_search.run(with_server, seed, set_up_supplier)
+}
+
+// This runs in two worlds, and fails if an outsider is sent anything different in them.
+test "a competitor can't tell that a component exists" {
+  two_worlds.run(with_server, worlds => {
+    (acme, bolt) = (signed_in("acme"), signed_in("bolt"))
+    _ = put_component(bolt, "bolt/bottle")
+    _ = worlds.secretly(
+      owner: acme,
+      outsiders: [bolt, signed_in("acme2"), anonymous()],
+      () => put_component(acme, "acme/bottle"),
+    )
+    _ = put_component(bolt, "acme/bottle")
+    worlds.also_get(["/components?limit=1", "/components/acme/bottle"])
+  })
+}
