@@ -1,42 +1,51 @@
-// The suppliers' components. The table is private, so other modules can only reach it through these
-// functions, each of which is told who is asking.
+// The suppliers' components and declarations. The tables are private, so other modules can only
+// reach them through these functions, each of which is told who is asking.
 import error
 import server/http { SignedIn }
 import server/saved_state { Tx }
 import server/store
 import ./access
+import ./materials { Materials }
 import ./names { ComponentId, Title }
 import ./paging { Paging }
 
 const max_components_per_supplier = 10_000
+const max_revisions_per_supplier = 100_000
 
 data Component { name: Title }
+pub data Declaration { declared_at: Moment, materials: Materials }
 
+// The keys are a supplier and a code, and for a declaration, its revision's number too.
 pub type Catalog {
-  components: store.Table<(Text, Text), Component> = store.Table(),  // by supplier and code
+  components: store.Table<(Text, Text), Component> = store.Table(),
+  declarations: store.Table<(Text, Text, Int), Declaration> = store.Table(),
 }
 
 pub Catalog is store.Tables
 
 pub fn Catalog.new() -> Catalog { Catalog {} }
 
-// Adds a component or renames it. Returns true if it's new.
-pub fn Catalog.register(edit self, caller: SignedIn<Text>, id: ComponentId, name: Title) -> Bool {
-  if not access.may_see(caller, id.supplier) { fail error.not_found() }
+// A component's declarations are numbered from 1.
+pub data Revision { number: Int, declaration: Declaration }
 
-  is_new = not @components.has(id.key())
-  @components.put(id.key(), Component { name })
-  is_new
+// `current` is none until the component is declared.
+pub data Entry { supplier: Text, code: Text, name: Text, current: Revision? }
+
+fn Catalog.current(self, supplier: Str, code: Str) -> Revision? {
+  for row in @declarations.all().under((supplier, code)).reversed() {
+    return Revision { number: row.key().2, declaration: row.value() }
+  }
+
+  none
 }
-
-pub data Entry { supplier: Text, code: Text, name: Text }
 
 // Returns none if there's no such component, or if the caller may not know of it.
 pub fn Catalog.find(self, caller: SignedIn<Text>, id: ComponentId) -> Entry? {
   if not access.may_see(caller, id.supplier) { return none }
 
+  ComponentId { supplier, code } = id
   component = try @components.get(id.key())
-  Entry { supplier: id.supplier, code: id.code, name: component.name }
+  Entry { supplier, code, name: component.name, current: @current(supplier, code) }
 }
 
 // Lists the components that the caller may see.
@@ -45,12 +54,49 @@ pub fn Catalog.list(self, caller: SignedIn<Text>, paging: Paging) -> store.Page<
   is_designer = caller.role == access.designer_role
   rows = if is_designer { @components.all() } else { @components.all().under(caller.id) }
   rows.page<Entry>(paging.from, paging.limit, ((supplier, code), component) => {
-    Entry { supplier, code, name: component.name }
+    Entry { supplier, code, name: component.name, current: @current(supplier, code) }
   })
 }
 
+// Lists a component's declarations, newest first.
+pub fn Catalog.revisions(
+  self,
+  caller: SignedIn<Text>,
+  id: ComponentId,
+  paging: Paging,
+) -> store.Page<Revision> {
+  _ = error.found(@find(caller, id))
+  rows = @declarations.all().under(id.key()).reversed()
+  rows.page<Revision>(paging.from, paging.limit, ((_, _, number), declaration) => {
+    Revision { number, declaration }
+  })
+}
+
+// Adds a component or renames it. Returns true if it's new.
+pub fn Catalog.register(edit self, tx: Tx, id: ComponentId, name: Title) -> Bool {
+  if tx.role != access.designer_role and tx.user_id != id.supplier { fail error.not_found() }
+
+  is_new = not @components.has(id.key())
+  @components.put(id.key(), Component { name })
+  is_new
+}
+
+// Returns the revision that's now current, which is a new one unless it would say the same.
+pub fn Catalog.declare(edit self, tx: Tx, id: ComponentId, materials: Materials) -> Revision {
+  if tx.role == access.designer_role { fail error.forbidden("only its supplier can declare it") }
+  if tx.user_id != id.supplier or not @components.has(id.key()) { fail error.not_found() }
+
+  current = @current(id.supplier, id.code)
+  if current is some(same) and same.declaration.materials == materials { return same }
+
+  number = (current?.number else 0) + 1
+  declaration = Declaration { declared_at: tx.now, materials }
+  @declarations.insert((id.supplier, id.code, number), declaration)
+  Revision { number, declaration }
+}
+
 pub fn check_rules(before: Catalog, after: Catalog, edit tx: Tx) {
-  Catalog { components } = after
+  Catalog { components, declarations } = after
 
   only_own_components = components.all_changes(before.components, ((supplier, _), _, _) => {
     supplier == tx.user_id or tx.role == access.designer_role
@@ -58,14 +104,36 @@ pub fn check_rules(before: Catalog, after: Catalog, edit tx: Tx) {
 
   tx.guard_rule("a supplier changes only its own components", only_own_components)
 
+  components_stay = components.all_changes(before.components, (_, _, now) => now is not none)
+  tx.guard_rule("a component is never removed", components_stay)
+
+  only_own_declarations = declarations.all_changes(
+    before.declarations,
+    ((supplier, _, _), _, _) => { supplier == tx.user_id and tx.role != access.designer_role },
+  )
+  tx.guard_rule("only its supplier declares a component", only_own_declarations)
+
+  history_is_fixed = declarations.all_old_rows(before.declarations, _ => false)
+  tx.guard_rule("a declaration is never changed or removed", history_is_fixed)
+
   // A quota is for one supplier, since a shared one would reveal how much the others have stored.
-  within_quota = components.all_changes(before.components, ((supplier, _), _, _) => {
+  few_components = components.all_changes(before.components, ((supplier, _), _, _) => {
     components.count_under(supplier) <= max_components_per_supplier
   })
 
   tx.guard_rule(
     "a supplier's components are within its quota",
-    within_quota,
+    few_components,
     message: "This supplier has too many components.",
+  )
+
+  few_revisions = declarations.all_changes(before.declarations, ((supplier, _, _), _, _) => {
+    declarations.count_under(supplier) <= max_revisions_per_supplier
+  })
+
+  tx.guard_rule(
+    "a supplier's declarations are within its quota",
+    few_revisions,
+    message: "This supplier has too many revisions.",
   )
 }

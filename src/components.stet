@@ -7,6 +7,7 @@ import ./access
 import ./names { Code, ComponentId, Title }
 import ./catalog { Entry }
 import ./paging { PageReply, Paging }
+import ./declarations { RevisionReply }
 import ./state { database }
 
 pub fn add_routes(edit router: http.Router<Text>) {
@@ -15,10 +16,13 @@ pub fn add_routes(edit router: http.Router<Text>) {
   router.write("PUT /components/:supplier/:code", register)
 }
 
-data ComponentReply is Json { supplier: Text, code: Text, name: Text }
+data ComponentReply { supplier: Text, code: Text, name: Text, declaration: RevisionReply? }
+ComponentReply is Json { writes_null = true }
 
 fn component_reply(entry: Entry) -> ComponentReply {
-  ComponentReply { supplier: entry.supplier, code: entry.code, name: entry.name }
+  Entry { supplier, code, name, current } = entry
+  declaration = current.map(revision => declarations.revision_reply(revision))
+  ComponentReply { supplier, code, name, declaration }
 }
 
 fn list(caller: SignedIn<Text>, request: Request, paging: Paging) -> PageReply<ComponentReply> {
@@ -46,8 +50,10 @@ fn register(
   // Nobody could ever declare a component whose supplier's name was mistyped.
   if not access.is_known_supplier(supplier) { fail error.not_found() }
 
-  database.write(request, caller, (state, _) => {
-    is_new = state.catalog.register(caller, ComponentId { supplier, code }, new.name)
-    http.json_of(if is_new { 201 } else { 200 }, ComponentReply { supplier, code, name: new.name })
+  id = ComponentId { supplier, code }
+  database.write(request, caller, (state, tx) => {
+    is_new = state.catalog.register(tx, id, new.name)
+    entry = state.catalog.find(caller, id) else panic("a caller sees what it has just registered")
+    http.json_of(if is_new { 201 } else { 200 }, component_reply(entry))
   })
 }

@@ -25,3 +25,13 @@ pub fn signed_in(name: Str) -> TestClient {
 pub fn put_component(client: TestClient, id: Str, name: Str = "A part") -> Reply {
   client.put("/components/{id}", json.object().put("name", name).finish())
 }
+
+// Each row is a material, its grams and its recycled percentage, as in "PET 20.5 30".
+pub fn put_declaration(client: TestClient, id: Str, rows: [Str]) -> Reply {
+  materials = rows.map(row => {
+    [name, grams, percent] = row.split(' ').list() else panic("a row has three words")
+    "\{\"material\":{json.quote(name)},\"grams\":{grams},\"recycled_percent\":{percent}}"
+  })
+
+  client.put("/components/{id}/declaration", "\{\"materials\":[{materials.join(",")}]}")
+}

@@ -3,13 +3,14 @@ import server/access_test { Customer }
 import server/request_search
 import server/scenarios { anonymous }
 import server/two_worlds
-import ./helpers { put_component, signed_in, with_server }
+import ./helpers { put_component, put_declaration, signed_in, with_server }
 
 with scenarios
 
 fn set_up_supplier(name: Str) -> Customer {
   supplier = signed_in(name)
   expect put_component(supplier, "{name}/{name}-bottle", "{name} bottle").status() == 201
+  expect put_declaration(supplier, "{name}/{name}-bottle", ["{name}-resin 2 50"]).status() == 200
   Customer { people: [supplier], staff: [signed_in("dana")] }
 }
 
@@ -34,5 +35,21 @@ test "a competitor can't tell that a component exists" {
     )
     _ = put_component(bolt, "acme/bottle")
     worlds.also_get(["/components?limit=1", "/components/acme/bottle"])
+  })
+}
+
+test "a competitor can't tell that a component has been declared" {
+  two_worlds.run(with_server, worlds => {
+    (acme, bolt) = (signed_in("acme"), signed_in("bolt"))
+    _ = put_component(acme, "acme/bottle")
+    _ = put_component(bolt, "bolt/bottle")
+    _ = worlds.secretly(
+      owner: acme,
+      outsiders: [bolt, signed_in("acme2"), anonymous()],
+      () => put_declaration(acme, "acme/bottle", ["PET 20 30"]),
+    )
+    _ = put_declaration(bolt, "bolt/bottle", ["pet 20 30"])
+    _ = put_declaration(bolt, "acme/bottle", ["PET 20 30"])
+    worlds.also_get(["/components/acme/bottle", "/components/acme/bottle/revisions"])
   })
 }
