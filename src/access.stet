@@ -3,10 +3,14 @@ import settings
 import server/auth
 import server/config
 import server/http
+import server/saved_state { Tx }
 import ./names { Code }
 
 pub const supplier_role = 0
 pub const designer_role = 1
+
+// A caller who has signed in as a designer. Only the server library can make one.
+pub type Designer = http.Staff<Text>
 
 // Everyone who may sign in, as the operator has listed them.
 pub type Directory { suppliers: config.Tokens, designers: config.Tokens }
@@ -40,4 +44,9 @@ pub fn is_known_supplier(name: Str) -> Bool { settings.Given<Directory>.get().su
 // Whether a caller may learn anything about a supplier's components.
 pub fn may_see(caller: http.SignedIn<Text>, supplier: Str) -> Bool {
   caller.role == designer_role or caller.id == supplier
+}
+
+// The same, for the caller that a change is being made for.
+pub fn may_change(tx: Tx, supplier: Str) -> Bool {
+  tx.role == designer_role or tx.user_id == supplier
 }

@@ -48,6 +48,11 @@ pub fn Catalog.find(self, caller: SignedIn<Text>, id: ComponentId) -> Entry? {
   Entry { supplier, code, name: component.name, current: @current(supplier, code) }
 }
 
+// Whether a component is registered, for a change that's being made.
+pub fn Catalog.has(self, tx: Tx, id: ComponentId) -> Bool {
+  access.may_change(tx, id.supplier) and @components.has(id.key())
+}
+
 // Lists the components that the caller may see.
 pub fn Catalog.list(self, caller: SignedIn<Text>, paging: Paging) -> store.Page<Entry> {
   // A supplier's walk never touches a competitor's rows, so its cursor and its time don't either.
@@ -74,7 +79,7 @@ pub fn Catalog.revisions(
 
 // Adds a component or renames it. Returns true if it's new.
 pub fn Catalog.register(edit self, tx: Tx, id: ComponentId, name: Title) -> Bool {
-  if tx.role != access.designer_role and tx.user_id != id.supplier { fail error.not_found() }
+  if not access.may_change(tx, id.supplier) { fail error.not_found() }
 
   is_new = not @components.has(id.key())
   @components.put(id.key(), Component { name })
@@ -84,7 +89,7 @@ pub fn Catalog.register(edit self, tx: Tx, id: ComponentId, name: Title) -> Bool
 // Returns the revision that's now current, which is a new one unless it would say the same.
 pub fn Catalog.declare(edit self, tx: Tx, id: ComponentId, materials: Materials) -> Revision {
   if tx.role == access.designer_role { fail error.forbidden("only its supplier can declare it") }
-  if tx.user_id != id.supplier or not @components.has(id.key()) { fail error.not_found() }
+  if not @has(tx, id) { fail error.not_found() }
 
   current = @current(id.supplier, id.code)
   if current is some(same) and same.declaration.materials == materials { return same }

@@ -35,3 +35,25 @@ pub fn put_declaration(client: TestClient, id: Str, rows: [Str]) -> Reply {
 
   client.put("/components/{id}/declaration", "\{\"materials\":[{materials.join(",")}]}")
 }
+
+// Returns an assembly's JSON. Each line has a quantity, after a component's "supplier/code" or an
+// assembly's id.
+pub fn design(level: Str, lines: [(Text, Int)]) -> Text {
+  var components = List<Text>(), assemblies = List<Text>()
+  for (id, quantity) in lines {
+    line = json.object().put("quantity", quantity)
+    if id.cut('/') is (supplier, some(code)) {
+      components.push(line.put("supplier", supplier).put("code", code).finish())
+    } else {
+      assemblies.push(line.put("id", id).finish())
+    }
+  }
+
+  lists = "\"components\":[{components.join(",")}],\"assemblies\":[{assemblies.join(",")}]"
+  "\{\"name\":\"A {level}\",\"level\":\"{level}\",{lists}}"
+}
+
+// Returns the new assembly's id.
+pub fn add_assembly(client: TestClient, level: Str, lines: [(Text, Int)]) -> Text {
+  client.post("/assemblies", design(level, lines)).text_at("id")
+}

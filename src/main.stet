@@ -7,6 +7,7 @@ import server/config
 import server/http
 import server/saved_state
 import ./access
+import ./assemblies
 import ./components
 import ./declarations
 import ./state { database }
@@ -14,6 +15,7 @@ import ./state { database }
 fn add_routes(edit router: http.Router<Text>) {
   components.add_routes(edit router)
   declarations.add_routes(edit router)
+  assemblies.add_routes(edit router)
   router.health("/healthz", () => true)
 }
 
@@ -22,7 +24,11 @@ fn main() {
   host = settings.host("HOST") else "127.0.0.1"
   port = settings.port("PORT") else 8080
   directory = access.Directory.from_settings()
-  http_config = http.Config { max_body: 65_536, logged_params: ["supplier", "code", "id"] }
+  http_config = http.Config {
+    max_body: 262_144,
+    staff_role: access.designer_role,
+    logged_params: ["supplier", "code", "id"],
+  }
 
   // Check the settings first, since opening the data may upgrade it, and that can't be undone.
   http_config.validate(host)

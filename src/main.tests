@@ -3,7 +3,7 @@ import server/access_test { Customer }
 import server/request_search
 import server/scenarios { anonymous }
 import server/two_worlds
-import ./helpers { put_component, put_declaration, signed_in, with_server }
+import ./helpers { add_assembly, put_component, put_declaration, signed_in, with_server }
 
 with scenarios
 
@@ -11,7 +11,10 @@ fn set_up_supplier(name: Str) -> Customer {
   supplier = signed_in(name)
   expect put_component(supplier, "{name}/{name}-bottle", "{name} bottle").status() == 201
   expect put_declaration(supplier, "{name}/{name}-bottle", ["{name}-resin 2 50"]).status() == 200
-  Customer { people: [supplier], staff: [signed_in("dana")] }
+  designer = signed_in("dana")
+  pack = add_assembly(designer, "pack", [("{name}/{name}-bottle", 2)])
+  _ = add_assembly(designer, "case", [(pack, 2)])
+  Customer { people: [supplier], staff: [designer], staff_only: ["/assemblies/*"] }
 }
 
 test "each route keeps suppliers apart" {
