@@ -15,6 +15,10 @@ pub fn add_routes(edit router: http.Router<Text>) {
 
   // allow(mass-assignment): a designer chooses every field of an assembly
   router.write("POST /assemblies", create)
+
+  // allow(mass-assignment): the same, and a change of level is refused
+  router.write("PUT /assemblies/:id", update)
+  router.write("DELETE /assemblies/:id", delete)
 }
 
 data AssemblyReply is Json { id: Text, assembly: format.Flat<Assembly> }
@@ -39,5 +43,19 @@ fn create(designer: Designer, request: Request, assembly: Assembly) -> Response 
     id = tx.new_id()
     state.designs.add(tx, state.catalog, id, assembly)
     Created(assembly_reply(id, assembly)).respond()
+  })
+}
+
+fn update(designer: Designer, request: Request, id: Str, assembly: Assembly) -> Response {
+  database.write(request, designer, (state, tx) => {
+    state.designs.replace(tx, state.catalog, id, assembly)
+    http.json_of(200, assembly_reply(id, assembly))
+  })
+}
+
+fn delete(designer: Designer, request: Request, id: Str) -> Response {
+  database.write(request, designer, (state, _) => {
+    state.designs.remove(id)
+    http.empty(204)
   })
 }

@@ -1,3 +1,4 @@
+import tasks
 import server/scenarios { power_loss, start }
 import ./helpers { add_assembly, design, put_component, signed_in, with_server }
 
@@ -62,5 +63,71 @@ test "a supplier is refused, even for an assembly of nothing but its own compone
     for path in ["/assemblies", "/assemblies/{pack}", "/assemblies/nothing"] {
       expect acme.get(path).status() == 403
     }
+  })
+}
+
+test "an assembly can be edited, but keeps its level and never comes to hold itself" {
+  with_server(() => {
+    dana = signed_in("dana")
+    _ = put_component(dana, "acme/bottle")
+    inner = add_assembly(dana, "pack", [("acme/bottle", 1)])
+    middle = add_assembly(dana, "pack", [(inner, 2)])
+    outer = add_assembly(dana, "pack", [(middle, 2), (middle, 1)])
+    path = "/assemblies/{inner}"
+    for held in [inner, middle, outer] {
+      expect dana.put(path, design("pack", [(held, 1)])).text_at("error") == "holds_itself"
+    }
+
+    expect dana.put(path, design("case", [("acme/bottle", 1)])).text_at("error") == "level_is_fixed"
+    expect dana.put(path, design("pack", [("acme/cap", 1)])).status() == 422
+    expect dana.put("/assemblies/nothing", design("pack", [("acme/bottle", 1)])).status() == 404
+    expect dana.get(path).int_at("components.0.quantity") == 1
+
+    expect dana.put(path, design("pack", [("acme/bottle", 3)])).status() == 200
+    expect dana.get(path).int_at("components.0.quantity") == 3
+
+    // Reaching one assembly by two ways isn't a cycle.
+    expect dana.put("/assemblies/{outer}", design("pack", [(middle, 1), (inner, 1)])).status()
+      == 200
+  })
+}
+
+test "an assembly can be deleted once nothing holds it" {
+  with_server(() => {
+    dana = signed_in("dana")
+    _ = put_component(dana, "acme/bottle")
+    pack = add_assembly(dana, "pack", [("acme/bottle", 1)])
+    case = add_assembly(dana, "case", [(pack, 2), (pack, 3)])
+    expect dana.delete("/assemblies/{pack}").text_at("error") == "in_use"
+    expect dana.delete("/assemblies/{case}").status() == 204
+    expect dana.delete("/assemblies/{pack}").status() == 204
+    expect dana.delete("/assemblies/{pack}").status() == 404
+  })
+}
+
+test "when two designers put two packs inside each other at once, only one succeeds" {
+  with_server(() => {
+    designers = [signed_in("dana"), signed_in("dev")]
+    _ = put_component(designers[0], "acme/bottle")
+    packs = designers.map(designer => add_assembly(designer, "pack", [("acme/bottle", 1)]))
+    statuses = simulate(only: [], () => tasks.map_index(2, i => {
+      designers[i].put("/assemblies/{packs[i]}", design("pack", [(packs[1 - i], 1)])).status()
+    }))
+
+    expect statuses.sorted() == [200, 409]
+  })
+}
+
+test "when one designer deletes a pack as another uses it, only one succeeds" {
+  with_server(() => {
+    (dana, dev) = (signed_in("dana"), signed_in("dev"))
+    _ = put_component(dana, "acme/bottle")
+    pack = add_assembly(dana, "pack", [("acme/bottle", 1)])
+    statuses = simulate(only: [], () => tasks.map_index(2, i => {
+      if i == 0 { return dana.delete("/assemblies/{pack}").status() }
+      dev.post("/assemblies", design("case", [(pack, 1)])).status()
+    }))
+
+    expect statuses == [204, 422] or statuses == [409, 201]
   })
 }

@@ -37,7 +37,19 @@ pub data Assembly {
 
 pub Assembly is Json
 
-pub type Designs { assemblies: store.Table<Text, Assembly> = store.Table() }
+// Finds an assembly by the id of any that it holds directly.
+pub data Holders { of: store.Index<Text> }
+
+pub Holders is store.Indexes<Text, Assembly> {
+  fn add_keys(edit self, _id: Text, assembly: Assembly) {
+    for line in assembly.assemblies { @of.add(line.id) }
+  }
+}
+
+pub type Designs {
+  assemblies: store.Table<Text, Assembly, store.InMemory, Holders> = store.Table(),
+}
+
 pub Designs is store.Tables
 
 pub fn Designs.new() -> Designs { Designs {} }
@@ -75,6 +87,42 @@ pub fn Designs.add(edit self, tx: Tx, catalog: Catalog, id: Str, assembly: Assem
   @assemblies.insert(id, assembly)
 }
 
+pub fn Designs.replace(edit self, tx: Tx, catalog: Catalog, id: Str, assembly: Assembly) {
+  if error.found(@assemblies.get(id)).level != assembly.level {
+    fail error.with_field(error.conflict("can't be changed", code: "level_is_fixed"), "level")
+  }
+
+  @check_lines(tx, catalog, assembly)
+  @assemblies.put(id, assembly)
+  if @is_inside_itself(id) {
+    fail error.conflict("the assembly would hold itself", code: "holds_itself")
+  }
+}
+
+pub fn Designs.remove(edit self, id: Str) {
+  if not @assemblies.has(id) { fail error.not_found() }
+  if @is_held(id) {
+    fail error.conflict("another assembly holds this one", code: "in_use")
+  }
+
+  @assemblies.remove(id)
+}
+
+fn Designs.is_held(self, id: Str) -> Bool { @assemblies.count_by(it => it.of, id) > 0 }
+
+// This searches outward, so it costs nothing for a new assembly, however much that holds.
+fn Designs.is_inside_itself(self, id: Str) -> Bool {
+  var seen = Set<Text>(), waiting: List<Text> = [id]
+  while waiting.pop() is some(inner) {
+    for holder in @assemblies.all_with_key(it => it.of, inner).keys() {
+      if holder == id { return true }
+      if seen.add(holder) { waiting.push(holder) }
+    }
+  }
+
+  false
+}
+
 pub fn check_rules(before: Designs, after: Designs, catalog: Catalog, edit tx: Tx) {
   Designs { assemblies } = after
 
@@ -91,4 +139,14 @@ pub fn check_rules(before: Designs, after: Designs, catalog: Catalog, edit tx: T
   })
 
   tx.guard_rule("all that an assembly holds exists, and is of no higher level", lines_fit)
+
+  // Otherwise a change to one assembly could break the rule above for its holders.
+  holders_still_fit = assemblies.all_changes(before.assemblies, (id, was, now) => {
+    was?.level == now?.level or was is none or not after.is_held(id)
+  })
+
+  tx.guard_rule("an assembly that's held stays, and keeps its level", holders_still_fit)
+
+  no_cycle = assemblies.all_changes(before.assemblies, (id, _, _) => not after.is_inside_itself(id))
+  tx.guard_rule("no assembly holds itself", no_cycle)
 }

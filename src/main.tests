@@ -3,7 +3,7 @@ import server/access_test { Customer }
 import server/request_search
 import server/scenarios { anonymous }
 import server/two_worlds
-import ./helpers { add_assembly, put_component, put_declaration, signed_in, with_server }
+import ./helpers { add_assembly, design, put_component, put_declaration, signed_in, with_server }
 
 with scenarios
 
@@ -13,7 +13,11 @@ fn set_up_supplier(name: Str) -> Customer {
   expect put_declaration(supplier, "{name}/{name}-bottle", ["{name}-resin 2 50"]).status() == 200
   designer = signed_in("dana")
   pack = add_assembly(designer, "pack", [("{name}/{name}-bottle", 2)])
-  _ = add_assembly(designer, "case", [(pack, 2)])
+  for level in ["case", "pallet"] {
+    outer = add_assembly(designer, level, [(pack, 2)])
+    expect designer.put("/assemblies/{outer}", design(level, [(pack, 3)])).status() == 200
+  }
+
   Customer { people: [supplier], staff: [designer], staff_only: ["/assemblies/*"] }
 }
 
