@@ -60,7 +60,12 @@ test "a supplier is refused, even for an assembly of nothing but its own compone
     _ = put_component(acme, "acme/bottle")
     pack = add_assembly(signed_in("dana"), "pack", [("acme/bottle", 6)])
     expect acme.post("/assemblies", design("pack", [("acme/bottle", 1)])).status() == 403
-    for path in ["/assemblies", "/assemblies/{pack}", "/assemblies/nothing"] {
+    for path in [
+      "/assemblies",
+      "/assemblies/{pack}",
+      "/assemblies/{pack}/totals",
+      "/assemblies/nothing",
+    ] {
       expect acme.get(path).status() == 403
     }
   })

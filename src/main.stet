@@ -10,12 +10,14 @@ import ./access
 import ./assemblies
 import ./components
 import ./declarations
+import ./reports
 import ./state { database }
 
 fn add_routes(edit router: http.Router<Text>) {
   components.add_routes(edit router)
   declarations.add_routes(edit router)
   assemblies.add_routes(edit router)
+  reports.add_routes(edit router)
   router.health("/healthz", () => true)
 }
 

@@ -12,7 +12,10 @@ fn set_up_supplier(name: Str) -> Customer {
   expect put_component(supplier, "{name}/{name}-bottle", "{name} bottle").status() == 201
   expect put_declaration(supplier, "{name}/{name}-bottle", ["{name}-resin 2 50"]).status() == 200
   designer = signed_in("dana")
-  pack = add_assembly(designer, "pack", [("{name}/{name}-bottle", 2)])
+  expect put_component(designer, "{name}/{name}-cap", "{name} cap").status() == 201
+  lines: List<(Text, Int)> = [("{name}/{name}-bottle", 2), ("{name}/{name}-cap", 2)]
+  pack = add_assembly(designer, "pack", lines)
+  expect designer.put("/assemblies/{pack}", design("pack", lines)).status() == 200
   for level in ["case", "pallet"] {
     outer = add_assembly(designer, level, [(pack, 2)])
     expect designer.put("/assemblies/{outer}", design(level, [(pack, 3)])).status() == 200
@@ -50,6 +53,7 @@ test "a competitor can't tell that a component has been declared" {
     (acme, bolt) = (signed_in("acme"), signed_in("bolt"))
     _ = put_component(acme, "acme/bottle")
     _ = put_component(bolt, "bolt/bottle")
+    pack = add_assembly(signed_in("dana"), "pack", [("acme/bottle", 1), ("bolt/bottle", 1)])
     _ = worlds.secretly(
       owner: acme,
       outsiders: [bolt, signed_in("acme2"), anonymous()],
@@ -57,6 +61,10 @@ test "a competitor can't tell that a component has been declared" {
     )
     _ = put_declaration(bolt, "bolt/bottle", ["pet 20 30"])
     _ = put_declaration(bolt, "acme/bottle", ["PET 20 30"])
-    worlds.also_get(["/components/acme/bottle", "/components/acme/bottle/revisions"])
+    worlds.also_get([
+      "/components/acme/bottle",
+      "/components/acme/bottle/revisions",
+      "/assemblies/{pack}/totals",
+    ])
   })
 }

@@ -1,0 +1,87 @@
+// The route for an assembly's totals.
+import error
+import format { Flat }
+import json { Json }
+import server/http { Request }
+import server/verbs { Verbs }
+import ./access { Designer }
+import ./bills
+import ./designs { Level }
+import ./figures { Figures, figures_of }
+import ./state { database }
+import ./totals { Bill, Tally, Totals }
+
+pub fn add_routes(edit router: http.Router<Text>) {
+  router.read("GET /assemblies/:id/totals", show)
+}
+
+data MaterialFigures { material: Text, figures: Flat<Figures> }
+data Breakdown { overall: Flat<Figures>, materials: List<MaterialFigures> }
+
+// `revision` is the declaration that was used, and is none if there isn't one yet.
+data Use { supplier: Text, code: Text, name: Text, count: Text, revision: Int? }
+Use is Json { writes_null = true }
+
+// An incomplete report has no `total`, so a client that ignores `complete` still can't take part of
+// the weight for all of it.
+data Report {
+  complete: Bool,
+  total: Breakdown?,
+  declared_so_far: Breakdown?,
+  missing: List<Use>,
+  components: List<Use>,
+}
+
+Report is Json { writes_null = true }
+
+data ReportReply is Json { id: Text, name: Text, level: Level, report: Flat<Report> }
+
+fn breakdown_of(tally: Tally) -> Breakdown {
+  var materials = tally.by_material.map((material, mass) => {
+    MaterialFigures { material, figures: Flat(figures_of(mass)) }
+  })
+
+  materials.sort_by(each => each.material[..])
+  Breakdown { overall: Flat(figures_of(tally.overall)), materials }
+}
+
+fn uses_in(bill: Bill, totals: Totals) -> List<Use> {
+  var uses = List<Use>()
+  for at, part in bill.parts {
+    :component(entry) = part else continue
+    uses.push(Use {
+      supplier: entry.supplier,
+      code: entry.code,
+      name: entry.name,
+      count: totals.counts[at].decimal(),
+      revision: entry.current?.number,
+    })
+  }
+
+  uses.sort_by(each => (each.supplier[..], each.code[..]))
+  uses
+}
+
+fn report_on(bill: Bill) -> Report {
+  sums = totals.add_up(bill)
+  complete = sums.tally.undeclared.is_zero()
+  breakdown = breakdown_of(sums.tally)
+  components = uses_in(bill, sums)
+  missing = components.filter(each => each.revision is none)
+  Report {
+    complete,
+    total: if complete { breakdown } else { none },
+    declared_so_far: if complete { none } else { breakdown },
+    missing,
+    components,
+  }
+}
+
+// One read sees the data at one moment, so a total never mixes a design with part of a later edit.
+fn show(designer: Designer, request: Request, id: Str) -> ReportReply {
+  database.read(request, state => {
+    assembly = error.found(state.designs.find(designer, id))
+    report = report_on(bills.bill_of(state, designer, id))
+    ReportReply { id, name: assembly.name, level: assembly.level, report: Flat(report) }
+  })
+}

@@ -1,0 +1,71 @@
+import server/scenarios { Reply }
+import ./helpers { add_assembly, design, put_component, put_declaration, signed_in, with_server }
+
+with scenarios
+
+// `id`'s own supplier registers and declares it.
+fn declare(id: Str, rows: [Str]) {
+  supplier = signed_in(id.cut('/').0)
+  _ = put_component(supplier, id)
+  expect put_declaration(supplier, id, rows).status() == 200
+}
+
+fn totals_of(id: Str) -> Reply { signed_in("dana").get("/assemblies/{id}/totals") }
+
+fn figures_at(reply: Reply, path: Str) -> Text {
+  ["grams", "recycled_grams", "recycled_percent"].map(f => reply.text_at("{path}.{f}")).join(" ")
+}
+
+test "a pallet's total has each level's own packaging, and a share that's weighted by mass" {
+  with_server(() => {
+    dana = signed_in("dana")
+    declare("acme/bottle", ["PET 20.5 30", "Paper 0.1 100"])
+    declare("bolt/cap", ["pet 2 0"])
+    declare("bolt/box", ["paper 300 80"])
+    declare("bolt/pallet", ["wood 25000 0"])
+    pack = add_assembly(dana, "pack", [("acme/bottle", 6), ("bolt/cap", 6)])
+    case = add_assembly(dana, "case", [(pack, 4), ("bolt/box", 1)])
+    pallet = add_assembly(dana, "pallet", [(case, 40), ("bolt/pallet", 1)])
+
+    expect figures_at(totals_of(pack), "total") == "135.6 37.5 27.65"
+    expect figures_at(totals_of(case), "total") == "842.4 390 46.30"
+    reply = totals_of(pallet)
+    expect reply.json_at("complete") == "true" and reply.json_at("declared_so_far") == "null"
+    expect figures_at(reply, "total") == "58696 15600 26.58"
+    expect reply.int_at("total.materials.size") == 3
+    expect reply.text_at("total.materials.0.material") == "paper"
+    expect figures_at(reply, "total.materials.0") == "12096 9696 80.16"
+    expect figures_at(reply, "total.materials.1") == "21600 5904 27.33"
+    expect figures_at(reply, "total.materials.2") == "25000 0 0.00"
+    expect reply.json_at("components.0")
+      == `{"supplier":"acme","code":"bottle","name":"A part","count":"960","revision":1}`
+    expect totals_of("nothing").status() == 404
+  })
+}
+
+test "a total is withheld until everything inside is declared, and then follows revisions" {
+  with_server(() => {
+    dana = signed_in("dana")
+    for id in ["acme/bottle", "bolt/box"] { _ = put_component(dana, id) }
+    pack = add_assembly(dana, "pack", [("acme/bottle", 6)])
+    case = add_assembly(dana, "case", [(pack, 4), ("bolt/box", 1)])
+    expect totals_of(case).int_at("missing.size") == 2
+    expect totals_of(case).json_at("declared_so_far.recycled_percent") == "null"
+
+    declare("bolt/box", ["paper 300 80"])
+    partial = totals_of(case)
+    expect partial.json_at("complete") == "false" and partial.json_at("total") == "null"
+    expect figures_at(partial, "declared_so_far") == "300 240 80.00"
+    expect partial.json_at("missing")
+      == `[{"supplier":"acme","code":"bottle","name":"A part","count":"24","revision":null}]`
+
+    declare("acme/bottle", ["pet 25 0"])
+    expect figures_at(totals_of(case), "total") == "900 240 26.67"
+    declare("acme/bottle", ["pet 12.5 100"])
+    expect figures_at(totals_of(case), "total") == "600 540 90.00"
+    expect totals_of(case).int_at("components.0.revision") == 2
+
+    expect dana.put("/assemblies/{pack}", design("pack", [("acme/bottle", 1)])).status() == 200
+    expect figures_at(totals_of(case), "total") == "350 290 82.86"
+  })
+}
