@@ -12,7 +12,10 @@ import ./state { database }
 import ./totals { Bill, Tally, Totals }
 
 pub fn add_routes(edit router: http.Router<Text>) {
-  router.read("GET /assemblies/:id/totals", show)
+  // This is enough for a design that uses a supplier's whole quota, with no two materials alike.
+  router.with(http.Options { memory: 1 << 30 }, group => {
+    group.read("GET /assemblies/:id/totals", show)
+  })
 }
 
 data MaterialFigures { material: Text, figures: Flat<Figures> }
@@ -64,16 +67,13 @@ fn uses_in(bill: Bill, totals: Totals) -> List<Use> {
 
 fn report_on(bill: Bill) -> Report {
   sums = totals.add_up(bill)
-  complete = sums.tally.undeclared.is_zero()
-  breakdown = breakdown_of(sums.tally)
   components = uses_in(bill, sums)
   missing = components.filter(each => each.revision is none)
-  Report {
-    complete,
-    total: if complete { breakdown } else { none },
-    declared_so_far: if complete { none } else { breakdown },
-    missing,
-    components,
+  breakdown = breakdown_of(sums.tally)
+  if sums.tally.undeclared.is_zero() {
+    Report { complete: true, total: breakdown, declared_so_far: none, missing, components }
+  } else {
+    Report { complete: false, total: none, declared_so_far: breakdown, missing, components }
   }
 }
 
