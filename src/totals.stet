@@ -4,6 +4,7 @@ import big { Integer }
 import ./catalog { Entry }
 import ./designs { Quantity }
 import ./materials { Material }
+import ./meaning { Measure, in_component, in_lines, in_material, in_part }
 
 // `part` is a position in the same Bill.
 pub data Line { part: Size, quantity: Quantity }
@@ -41,7 +42,30 @@ fn Mass.plus(self, other: Mass) -> Mass {
 // `undeclared` is how many pieces have no declaration, and so aren't in the masses.
 pub data Tally { overall: Mass, by_material: Map<Text, Mass>, undeclared: Integer }
 
+// What the tally says of a measure. A material that it doesn't list has no mass.
+pub spec fn Tally.amount(self, measure: Measure) -> Int {
+  match measure {
+    :weight(none) => @overall.weight.value()
+    :recycled(none) => @overall.recycled.value()
+    :weight(some(name)) => if @by_material.get(name) is some(mass) {
+      mass.weight.value()
+    } else {
+      0
+    }
+    :recycled(some(name)) => if @by_material.get(name) is some(mass) {
+      mass.recycled.value()
+    } else {
+      0
+    }
+    :undeclared_pieces => @undeclared.value()
+  }
+}
+
 fn Tally.add_material(edit self, material: Material, count: Integer) {
+  claim every measure: Measure {
+    @amount(measure) == (old self).amount(measure) + count.value() * in_material(material, measure)
+  }
+
   mass = Mass.of(material, count)
   @overall = @overall.plus(mass)
   so_far = @by_material.get(material.material) else Mass.zero()
@@ -49,24 +73,135 @@ fn Tally.add_material(edit self, material: Material, count: Integer) {
 }
 
 fn Tally.add_component(edit self, entry: Entry, count: Integer) {
+  claim every measure: Measure {
+    @amount(measure) == (old self).amount(measure) + count.value() * in_component(entry, measure)
+  }
+
   if entry.current is some(revision) {
-    for material in revision.declaration.materials { @add_material(material, count) }
+    materials = revision.declaration.materials
+    for at, material in materials {
+      invariant every measure: Measure {
+        @amount(measure)
+          == (old self).amount(measure)
+            + count.value() * materials[..at].sum(each => in_material(each, measure))
+      }
+
+      @add_material(material, count)
+    }
   } else {
     @undeclared = @undeclared.add(count)
+  }
+}
+
+// How much there is in a pile that has `counts[i]` of each part before `end`.
+spec fn in_pile(parts: [Part], counts: [Integer], end: Int, measure: Measure) -> Int {
+  if not (0 < end <= counts.size) { return 0 }
+  in_pile(parts, counts, end - 1, measure)
+    + counts[end - 1].value() * in_part(parts, end - 1, measure)
+}
+
+proof fn pile_after_edit(
+  parts: [Part],
+  a: [Integer],
+  b: [Integer],
+  at: Int,
+  end: Int,
+  measure: Measure,
+) {
+  require a.size == b.size, 0 <= at < a.size, 0 <= end <= a.size
+  require every i in 0..a.size { i == at or a[i].value() == b[i].value() }
+  claim in_pile(parts, b, end, measure)
+    == in_pile(parts, a, end, measure)
+      + if at < end {
+        (b[at].value() - a[at].value()) * in_part(parts, at, measure)
+      } else {
+        0
+      }
+
+  if end > 0 { pile_after_edit(parts, a, b, at, end - 1, measure) }
+}
+
+proof fn empty_pile(parts: [Part], counts: [Integer], end: Int, measure: Measure) {
+  require 0 <= end <= counts.size, every i in 0..end { counts[i].value() == 0 }
+  claim in_pile(parts, counts, end, measure) == 0
+
+  if end > 0 { empty_pile(parts, counts, end - 1, measure) }
+}
+
+// Replaces the pile's copies of the assembly at `at` with what they hold.
+fn unpack_one(bill: Bill, at: Size, lines: [Line], edit counts: List<Integer>) {
+  proved require at < counts.size == bill.parts.size
+  proved require bill.parts[at] is :assembly(held) and held == lines
+  claim counts.size == bill.parts.size and counts[at].value() == 0
+  claim every i in at + 1..counts.size { counts[i].value() == (old counts)[i].value() }
+  claim every measure: Measure {
+    in_pile(bill.parts, counts, counts.size, measure)
+      == in_pile(bill.parts, old counts, counts.size, measure)
+  }
+
+  spec parts = bill.parts
+  copies = replace(edit counts[at], Integer.from_int(0))
+  prove every measure: Measure {
+    in_pile(parts, counts, parts.size, measure)
+      == in_pile(parts, old counts, parts.size, measure)
+        - copies.value() * in_part(parts, at, measure)
+  } by {
+    pile_after_edit(parts, old counts, counts, at, parts.size, measure)
+  }
+
+  spec emptied = counts
+  for done, line in lines {
+    invariant counts.size == parts.size
+    invariant every i in at..counts.size { counts[i].value() == emptied[i].value() }
+    invariant every measure: Measure {
+      in_pile(parts, counts, parts.size, measure)
+        == in_pile(parts, emptied, parts.size, measure)
+          + copies.value() * in_lines(parts, at, lines[..done], measure)
+    }
+
+    spec before = counts
+    counts[line.part] = counts[line.part].add(copies.mul_int(line.quantity))
+    prove every measure: Measure {
+      in_pile(parts, counts, parts.size, measure)
+        == in_pile(parts, before, parts.size, measure)
+          + copies.value() * (line.quantity * in_part(parts, line.part, measure))
+    } by {
+      pile_after_edit(parts, before, counts, line.part, parts.size, measure)
+    }
   }
 }
 
 // Returns how many pieces of each part are left once every assembly has been unpacked. Each is
 // unpacked once, for all of its copies, so the work doesn't grow with the number of ways to it.
 fn unpack(bill: Bill) -> List<Integer> {
+  claim result.size == bill.parts.size
+  claim every i, part in bill.parts { part is :component(_) or result[i].value() == 0 }
+  claim every measure: Measure {
+    in_pile(bill.parts, result, result.size, measure)
+      == in_part(bill.parts, result.size - 1, measure)
+  }
+
   var counts = List.filled(bill.parts.size, Integer.from_int(0))
   counts[counts.size - 1] = Integer.from_int(1)
+  prove every measure: Measure {
+    in_pile(bill.parts, counts, counts.size, measure)
+      == in_part(bill.parts, counts.size - 1, measure)
+  } by {
+    empty_pile(bill.parts, counts, counts.size - 1, measure)
+  }
+
   for at, part in reverse bill.parts {
-    :assembly(lines) = part else continue
-    copies = replace(edit counts[at], Integer.from_int(0))
-    for line in lines {
-      counts[line.part] = counts[line.part].add(copies.mul_int(line.quantity))
+    invariant counts.size == bill.parts.size
+    invariant every i in at..counts.size {
+      bill.parts[i] is :component(_) or counts[i].value() == 0
     }
+
+    invariant every measure: Measure {
+      in_pile(bill.parts, counts, counts.size, measure)
+        == in_part(bill.parts, counts.size - 1, measure)
+    }
+
+    if part is :assembly(lines) { unpack_one(bill, at, lines, edit counts) }
   }
 
   counts
@@ -76,9 +211,18 @@ fn unpack(bill: Bill) -> List<Integer> {
 pub data Totals { tally: Tally, counts: List<Integer> }
 
 pub fn add_up(bill: Bill) -> Totals {
+  // Every figure is exact, overall and for each material, at any depth.
+  claim every measure: Measure {
+    result.tally.amount(measure) == in_part(bill.parts, bill.parts.size - 1, measure)
+  }
+
   counts = unpack(bill)
   var tally = Tally { overall: Mass.zero(), by_material: Map(), undeclared: Integer.from_int(0) }
   for at, part in bill.parts {
+    invariant every measure: Measure {
+      tally.amount(measure) == in_pile(bill.parts, counts, at, measure)
+    }
+
     if part is :component(entry) { tally.add_component(entry, counts[at]) }
   }
 

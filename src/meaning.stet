@@ -1,0 +1,64 @@
+// What a total means, written from the spec's words. Only claims use this, and it's never built.
+import ./catalog { Entry }
+import ./materials { Material }
+import ./totals { Line, Part }
+
+// Something that can be totaled. A mass is in picograms, of one material or, with none, of all.
+pub type Measure = weight(Text?) | recycled(Text?) | undeclared_pieces
+
+pub spec fn in_material(material: Material, measure: Measure) -> Int {
+  micrograms = material.grams.units
+  match measure {
+    :weight(name) => if name is none or name == material.material {
+      micrograms * 1_000_000
+    } else {
+      0
+    }
+    :recycled(name) => if name is none or name == material.material {
+      micrograms * material.recycled_percent.units  // A percentage's unit is a millionth.
+    } else {
+      0
+    }
+    :undeclared_pieces => 0
+  }
+}
+
+pub spec fn in_component(entry: Entry, measure: Measure) -> Int {
+  match entry.current {
+    some(revision) => revision.declaration.materials.sum(material => in_material(material, measure))
+    none => if measure is :undeclared_pieces { 1 } else { 0 }
+  }
+}
+
+// How much there is in one of the part at `at`.
+pub spec fn in_part(parts: [Part], at: Int, measure: Measure) -> Int {
+  decreases (at, 1, 0)
+
+  if not (0 <= at < parts.size) { return 0 }
+  match parts[at] {
+    :component(entry) => in_component(entry, measure)
+    :assembly(lines) => in_lines(parts, at, lines, measure)
+  }
+}
+
+// Each line adds its part's amount, times its quantity. A Bill's lines all point before `at`.
+pub spec fn in_lines(parts: [Part], at: Int, lines: [Line], measure: Measure) -> Int {
+  decreases (at, 0, lines.size)
+
+  line = lines.last() else return 0
+  in_last = if line.part < at { line.quantity * in_part(parts, line.part, measure) } else { 0 }
+  in_lines(parts, at, lines[..lines.size - 1], measure) + in_last
+}
+
+// Whether every component inside the part at `at` has a declaration.
+pub spec fn is_fully_declared(parts: [Part], at: Int) -> Bool {
+  decreases at
+
+  if not (0 <= at < parts.size) { return true }
+  match parts[at] {
+    :component(entry) => entry.current is not none
+    :assembly(lines) => every line in lines {
+      line.part >= at or is_fully_declared(parts, line.part)
+    }
+  }
+}
