@@ -19,6 +19,14 @@ pub fn figures_of(mass: Mass) -> Figures {
 
 // Returns the recycled share in hundredths of a percent. This is the only place that rounds.
 fn recycled_basis_points(mass: Mass) -> Integer? {
+  spec weight = mass.weight.value()
+  claim (result is none) == (weight == 0)
+
+  // It's within half a hundredth of the true share.
+  claim if result is some(points) and weight > 0 {
+    -weight <= 2 * (points.value() * weight - 10_000 * mass.recycled.value()) <= weight
+  }
+
   mass.recycled.mul_int(10_000).div_rounded(mass.weight, :half_up)
 }
 

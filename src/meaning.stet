@@ -1,7 +1,7 @@
 // What a total means, written from the spec's words. Only claims use this, and it's never built.
 import ./catalog { Entry }
 import ./materials { Material }
-import ./totals { Line, Part }
+import ./totals { Bill, Line, Part }
 
 // Something that can be totaled. A mass is in picograms, of one material or, with none, of all.
 pub type Measure = weight(Text?) | recycled(Text?) | undeclared_pieces
@@ -60,5 +60,51 @@ pub spec fn is_fully_declared(parts: [Part], at: Int) -> Bool {
     :assembly(lines) => every line in lines {
       line.part >= at or is_fully_declared(parts, line.part)
     }
+  }
+}
+
+// No undeclared component can hide from the count of undeclared pieces, however deep it is.
+pub proof fn gaps_are_counted(bill: Bill, at: Int) {
+  require 0 <= at < bill.parts.size
+  claim in_part(bill.parts, at, :undeclared_pieces) >= 0
+  claim (in_part(bill.parts, at, :undeclared_pieces) == 0) == is_fully_declared(bill.parts, at)
+  decreases (at, 1, 0)
+
+  if bill.parts[at] is :assembly(lines) { gaps_in_lines_are_counted(bill, at, lines) }
+}
+
+proof fn gaps_in_lines_are_counted(bill: Bill, at: Int, lines: [Line]) {
+  require 0 <= at < bill.parts.size, every line in lines { line.part < at }
+  claim in_lines(bill.parts, at, lines, :undeclared_pieces) >= 0
+  claim (in_lines(bill.parts, at, lines, :undeclared_pieces) == 0)
+    == every line in lines { is_fully_declared(bill.parts, line.part) }
+  decreases (at, 0, lines.size)
+
+  if lines.last() is some(line) {
+    gaps_are_counted(bill, line.part)
+    gaps_in_lines_are_counted(bill, at, lines[..lines.size - 1])
+  }
+}
+
+// Nothing is ever more than wholly recycled, or less than not at all.
+pub proof fn recycled_is_within_weight(parts: [Part], at: Int, name: Text?) {
+  claim 0 <= in_part(parts, at, :recycled(name)) <= in_part(parts, at, :weight(name))
+  decreases (at, 1, 0)
+
+  if 0 <= at < parts.size and parts[at] is :assembly(lines) {
+    recycled_in_lines_is_within_weight(parts, at, lines, name)
+  }
+}
+
+proof fn recycled_in_lines_is_within_weight(parts: [Part], at: Int, lines: [Line], name: Text?) {
+  require at >= 0
+  claim 0
+    <= in_lines(parts, at, lines, :recycled(name))
+    <= in_lines(parts, at, lines, :weight(name))
+  decreases (at, 0, lines.size)
+
+  if lines.last() is some(line) {
+    if line.part < at { recycled_is_within_weight(parts, line.part, name) }
+    recycled_in_lines_is_within_weight(parts, at, lines[..lines.size - 1], name)
   }
 }

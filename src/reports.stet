@@ -8,6 +8,7 @@ import ./access { Designer }
 import ./bills
 import ./designs { Level }
 import ./figures { Figures, figures_of }
+import ./meaning
 import ./state { database }
 import ./totals { Bill, Tally, Totals }
 
@@ -66,6 +67,11 @@ fn uses_in(bill: Bill, totals: Totals) -> List<Use> {
 }
 
 fn report_on(bill: Bill) -> Report {
+  // There's a total just when everything inside has been declared.
+  claim result.complete == meaning.is_fully_declared(bill.parts, bill.parts.size - 1)
+  claim (result.total is not none) == result.complete
+
+  proof meaning.gaps_are_counted(bill, bill.parts.size - 1)
   sums = totals.add_up(bill)
   components = uses_in(bill, sums)
   missing = components.filter(each => each.revision is none)
