@@ -31,7 +31,19 @@ pub data Revision { number: Int, declaration: Declaration }
 // `current` is none until the component is declared.
 pub data Entry { supplier: Text, code: Text, name: Text, current: Revision? }
 
+// Whether this caller is a supplier other than the one named. The claims use this and not
+// access.stet's tests, or a mistake there would change the rule along with the code.
+spec fn is_competitor(id: Str, role: Int, supplier: Str) -> Bool {
+  role == access.supplier_role and id != supplier
+}
+
+spec fn Catalog.has_revision(self, supplier: Str, code: Str, revision: Revision) -> Bool {
+  @declarations.row((supplier, code, revision.number)) == revision.declaration
+}
+
 fn Catalog.current(self, supplier: Str, code: Str) -> Revision? {
+  claim if result is some(revision) { @has_revision(supplier, code, revision) }
+
   for row in @declarations.all().under((supplier, code)).reversed() {
     return Revision { number: row.key().2, declaration: row.value() }
   }
@@ -41,6 +53,9 @@ fn Catalog.current(self, supplier: Str, code: Str) -> Revision? {
 
 // Returns none if there's no such component, or if the caller may not know of it.
 pub fn Catalog.find(self, caller: SignedIn<Text>, id: ComponentId) -> Entry? {
+  claim if is_competitor(caller.id, caller.role, id.supplier) { result is none }
+  claim if result?.current is some(revision) { @has_revision(id.supplier, id.code, revision) }
+
   if not access.may_see(caller, id.supplier) { return none }
 
   ComponentId { supplier, code } = id
@@ -55,6 +70,11 @@ pub fn Catalog.has(self, tx: Tx, id: ComponentId) -> Bool {
 
 // Lists the components that the caller may see.
 pub fn Catalog.list(self, caller: SignedIn<Text>, paging: Paging) -> store.Page<Entry> {
+  claim every entry in result.items { not is_competitor(caller.id, caller.role, entry.supplier) }
+  claim every entry in result.items {
+    if entry.current is some(revision) { @has_revision(entry.supplier, entry.code, revision) }
+  }
+
   // A supplier's walk never touches a competitor's rows, so its cursor and its time don't either.
   is_designer = caller.role == access.designer_role
   rows = if is_designer { @components.all() } else { @components.all().under(caller.id) }
@@ -70,6 +90,11 @@ pub fn Catalog.revisions(
   id: ComponentId,
   paging: Paging,
 ) -> store.Page<Revision> {
+  claim if is_competitor(caller.id, caller.role, id.supplier) { fails }
+  claim if succeeds {
+    every revision in result.items { @has_revision(id.supplier, id.code, revision) }
+  }
+
   _ = error.found(@find(caller, id))
   rows = @declarations.all().under(id.key()).reversed()
   rows.page<Revision>(paging.from, paging.limit, ((_, _, number), declaration) => {
@@ -79,6 +104,8 @@ pub fn Catalog.revisions(
 
 // Adds a component or renames it. Returns true if it's new.
 pub fn Catalog.register(edit self, tx: Tx, id: ComponentId, name: Title) -> Bool {
+  claim if is_competitor(tx.user_id, tx.role, id.supplier) { fails }
+
   if not access.may_change(tx, id.supplier) { fail error.not_found() }
 
   is_new = not @components.has(id.key())
@@ -88,6 +115,11 @@ pub fn Catalog.register(edit self, tx: Tx, id: ComponentId, name: Title) -> Bool
 
 // Returns the revision that's now current, which is a new one unless it would say the same.
 pub fn Catalog.declare(edit self, tx: Tx, id: ComponentId, materials: Materials) -> Revision {
+  claim if is_competitor(tx.user_id, tx.role, id.supplier) { fails }
+  claim if succeeds {
+    result.declaration.materials == materials and @has_revision(id.supplier, id.code, result)
+  }
+
   if tx.role == access.designer_role { fail error.forbidden("only its supplier can declare it") }
   if not @has(tx, id) { fail error.not_found() }
 
@@ -100,28 +132,32 @@ pub fn Catalog.declare(edit self, tx: Tx, id: ComponentId, materials: Materials)
   Revision { number, declaration }
 }
 
-pub fn check_rules(before: Catalog, after: Catalog, edit tx: Tx) {
-  Catalog { components, declarations } = after
+// `State.rules` asks each of these about every change.
 
-  only_own_components = components.all_changes(before.components, ((supplier, _), _, _) => {
+pub fn only_own_components(before: Catalog, after: Catalog, tx: Tx) -> Bool {
+  after.components.all_changes(before.components, ((supplier, _), _, _) => {
     supplier == tx.user_id or tx.role == access.designer_role
   })
+}
 
-  tx.guard_rule("a supplier changes only its own components", only_own_components)
+pub fn components_stay(before: Catalog, after: Catalog) -> Bool {
+  after.components.all_changes(before.components, (_, _, now) => now is not none)
+}
 
-  components_stay = components.all_changes(before.components, (_, _, now) => now is not none)
-  tx.guard_rule("a component is never removed", components_stay)
+pub fn only_own_declarations(before: Catalog, after: Catalog, tx: Tx) -> Bool {
+  after.declarations.all_changes(before.declarations, ((supplier, _, _), _, _) => {
+    supplier == tx.user_id and tx.role != access.designer_role
+  })
+}
 
-  only_own_declarations = declarations.all_changes(
-    before.declarations,
-    ((supplier, _, _), _, _) => { supplier == tx.user_id and tx.role != access.designer_role },
-  )
-  tx.guard_rule("only its supplier declares a component", only_own_declarations)
+pub fn history_is_fixed(before: Catalog, after: Catalog) -> Bool {
+  after.declarations.all_old_rows(before.declarations, _ => false)
+}
 
-  history_is_fixed = declarations.all_old_rows(before.declarations, _ => false)
-  tx.guard_rule("a declaration is never changed or removed", history_is_fixed)
+// A quota is for one supplier, since a shared one would reveal how much the others have stored.
+pub fn check_quotas(before: Catalog, after: Catalog, edit tx: Tx) {
+  Catalog { components, declarations } = after
 
-  // A quota is for one supplier, since a shared one would reveal how much the others have stored.
   few_components = components.all_changes(before.components, ((supplier, _), _, _) => {
     components.count_under(supplier) <= max_components_per_supplier
   })

@@ -2,6 +2,7 @@
 // rule were weakened.
 import server/saved_state
 import ./materials { Material }
+import ./state { State }
 
 fn add_component(edit catalog: Catalog, supplier: Str, code: Str) {
   catalog.components.put((supplier, code), Component { name: "A part" })
@@ -21,7 +22,7 @@ fn is_allowed(user: Str, make_edit: fn(edit Catalog)) -> Bool {
   role = if user == "dana" { access.designer_role } else { access.supplier_role }
   var after = copy before, tx = saved_state.fake_tx(user, Moment.epoch(), role)
   make_edit(edit after)
-  check_rules(before, after, edit tx)
+  saved_state.run_rules(State { catalog: before }, State { catalog: after }, edit tx)
   tx.broken_rule is none
 }
 

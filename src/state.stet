@@ -12,7 +12,26 @@ pub const database = saved_state.Database<State>.new()
 
 pub State is saved_state.Stored {
   fn rules(before: State, after: State, edit tx: Tx) {
-    catalog.check_rules(before.catalog, after.catalog, edit tx)
+    (was, now) = (before.catalog, after.catalog)
+    own_components = catalog.only_own_components(was, now, tx)
+    kept_own_components =
+      tx.keeps_rule("a supplier changes only its own components", own_components)
+    proved require kept_own_components
+
+    kept_components =
+      tx.keeps_rule("a component is never removed", catalog.components_stay(was, now))
+    proved require kept_components
+
+    own_declarations = catalog.only_own_declarations(was, now, tx)
+    kept_own_declarations =
+      tx.keeps_rule("only its supplier declares a component", own_declarations)
+    proved require kept_own_declarations
+
+    history_is_fixed = catalog.history_is_fixed(was, now)
+    kept_history = tx.keeps_rule("a declaration is never changed or removed", history_is_fixed)
+    proved require kept_history
+
+    catalog.check_quotas(was, now, edit tx)
     designs.check_rules(before.designs, after.designs, after.catalog, edit tx)
   }
 }
