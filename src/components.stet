@@ -47,11 +47,12 @@ fn register(
   code: Code,
   new: NewComponent,
 ) -> Response {
-  // Nobody could ever declare a component whose supplier's name was mistyped.
-  if not access.is_known_supplier(supplier) { fail error.not_found() }
-
   id = ComponentId { supplier, code }
   database.write(request, caller, (state, tx) => {
+    // Nobody could ever declare a component whose supplier's name was mistyped. This is inside the
+    // change so that an unknown supplier is refused at the same step as a competitor.
+    if not access.is_known_supplier(supplier) { fail error.not_found() }
+
     is_new = state.catalog.register(tx, id, new.name)
     entry = state.catalog.find(caller, id) else panic("a caller sees what it has just registered")
     http.json_of(if is_new { 201 } else { 200 }, component_reply(entry))
