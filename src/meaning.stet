@@ -81,6 +81,7 @@ proof fn gaps_in_lines_are_counted(bill: Bill, at: Int, lines: [Line]) {
   decreases (at, 0, lines.size)
 
   if lines.last() is some(line) {
+    // It holds for the last line's part, which is deeper, and for the lines before it.
     gaps_are_counted(bill, line.part)
     gaps_in_lines_are_counted(bill, at, lines[..lines.size - 1])
   }
@@ -104,6 +105,7 @@ proof fn recycled_in_lines_is_within_weight(parts: [Part], at: Int, lines: [Line
   decreases (at, 0, lines.size)
 
   if lines.last() is some(line) {
+    // This is the same induction as for gaps.
     if line.part < at { recycled_is_within_weight(parts, line.part, name) }
     recycled_in_lines_is_within_weight(parts, at, lines[..lines.size - 1], name)
   }

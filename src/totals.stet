@@ -78,16 +78,7 @@ fn Tally.add_component(edit self, entry: Entry, count: Integer) {
   }
 
   if entry.current is some(revision) {
-    materials = revision.declaration.materials
-    for at, material in materials {
-      invariant every measure: Measure {
-        @amount(measure)
-          == (old self).amount(measure)
-            + count.value() * materials[..at].sum(each => in_material(each, measure))
-      }
-
-      @add_material(material, count)
-    }
+    for material in revision.declaration.materials { @add_material(material, count) }
   } else {
     @undeclared = @undeclared.add(count)
   }
@@ -151,7 +142,6 @@ fn unpack_one(bill: Bill, at: Size, lines: [Line], edit counts: List<Integer>) {
 
   spec emptied = counts
   for done, line in lines {
-    invariant counts.size == parts.size
     invariant every i in at..counts.size { counts[i].value() == emptied[i].value() }
     invariant every measure: Measure {
       in_pile(parts, counts, parts.size, measure)
@@ -191,11 +181,6 @@ fn unpack(bill: Bill) -> List<Integer> {
   }
 
   for at, part in reverse bill.parts {
-    invariant counts.size == bill.parts.size
-    invariant every i in at..counts.size {
-      bill.parts[i] is :component(_) or counts[i].value() == 0
-    }
-
     invariant every measure: Measure {
       in_pile(bill.parts, counts, counts.size, measure)
         == in_part(bill.parts, counts.size - 1, measure)
