@@ -16,3 +16,26 @@
 5. Missing weight never passes for zero: a total that lacks a declaration says so.
 6. A design always makes sense: all that it holds exists, nothing holds itself, and nothing holds a
    higher level than its own.
+
+## Other rules
+- A supplier's name and a component's code are 1 to 64 ASCII letters, digits, `-`, `_` or `.`, don't
+  begin with `.`, and are case-sensitive. A component's or an assembly's `name` is up to 200 bytes.
+- The server won't start if a supplier and a designer share a name or a token.
+- A supplier gets 404 for anything under a competitor's name, and 403 for any assembly.
+- A component has to be registered before it's declared or used, under a supplier who has a token.
+  It's never deleted, and stays in designs if that supplier's token is revoked.
+- Designers see every supplier's declarations, but can't make one.
+- A declaration has 1 to 50 materials, each listed once. A material's name is free text of up to 100
+  bytes, kept trimmed and in lower case, so "PET" and "pet" are one material. Synonyms aren't merged.
+- A material weighs over 0 and up to 10,000,000 g, to six places, and its recycled percentage has up
+  to four. A figure with more places is refused, and never rounded.
+- Declaring the current figures again makes no new revision. A declaration can't be withdrawn.
+- Each supplier may have 10,000 components and 100,000 revisions. More gets 409.
+- An assembly has at least one line, and at most 200 of components and 200 of assemblies. A quantity
+  is a whole number from 1 to 1,000,000,000. Lines for the same thing add up.
+- A level needn't add packaging of its own, and can skip one, as when a pallet holds packs.
+- Any designer can edit any assembly, and the last edit wins. Its level can't change, and it can't
+  be deleted while another holds it.
+- If nothing in an assembly is declared, its `declared_so_far` has a null `recycled_percent`.
+- A total that needs over 1 GiB of memory, or more time than a request has, is refused, and never
+  approximated. 10,000 levels fit, and so do 500,000 different materials.
