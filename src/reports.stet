@@ -2,7 +2,7 @@
 import error
 import format { Flat }
 import json { Json }
-import server/http { Request }
+import server/http { Request, Response }
 import server/verbs { Verbs }
 import ./access { Designer }
 import ./bills
@@ -14,7 +14,8 @@ import ./totals { Bill, Tally, Totals }
 
 pub fn add_routes(edit router: http.Router<Text>) {
   // This is enough for a design that uses a supplier's whole quota, with no two materials alike.
-  router.with(http.Options { memory: 1 << 30 }, group => {
+  // Its reply is over 100 MB, and copying that out of the read counts against `cpu`.
+  router.with(http.Options { memory: 1 << 30, cpu: 1s }, group => {
     group.read("GET /assemblies/:id/totals", show)
   })
 }
@@ -84,10 +85,12 @@ fn report_on(bill: Bill) -> Report {
 }
 
 // One read sees the data at one moment, so a total never mixes a design with part of a later edit.
-fn show(designer: Designer, request: Request, id: Str) -> ReportReply {
+// The JSON is written inside it too, since only there may work go past a request's CPU limit.
+fn show(designer: Designer, request: Request, id: Str) -> Response {
   database.read(request, state => {
     assembly = error.found(state.designs.find(designer, id))
     report = report_on(bills.bill_of(state, designer, id))
-    ReportReply { id, name: assembly.name, level: assembly.level, report: Flat(report) }
+    reply = ReportReply { id, name: assembly.name, level: assembly.level, report: Flat(report) }
+    http.json_of(200, reply)
   })
 }

@@ -21,8 +21,9 @@ SETTINGS = {
 }
 MOST = 1_000_000_000
 GRAMS, PERCENT = "9999999.999999", "99.9999"
-DEPTH = int(os.environ.get("DEPTH", 500))
-WIDTH = int(os.environ.get("WIDTH", 200))
+# NOTES.md says that these fit: the levels of nesting, and a supplier's whole quota of components.
+DEPTH = int(os.environ.get("DEPTH", 10_000))
+WIDTH = int(os.environ.get("WIDTH", 10_000))
 
 
 def start():
