@@ -41,8 +41,28 @@ spec fn Catalog.has_revision(self, supplier: Str, code: Str, revision: Revision)
   @declarations.row((supplier, code, revision.number)) == revision.declaration
 }
 
+// Whether this is the component's stored revision with the highest number, or with none, whether it
+// has no revision at all.
+spec fn Catalog.is_latest(self, supplier: Str, code: Str, current: Revision?) -> Bool {
+  (if current is some(revision) { @has_revision(supplier, code, revision) }) and every number: Int {
+    if @declarations.row((supplier, code, number)) is not none {
+      current is some(revision) and number <= revision.number
+    }
+  }
+}
+
+// Whether the entry is a registered component, with its name and its latest declaration.
+pub spec fn Catalog.has_entry(self, entry: Entry) -> Bool {
+  @components.row((entry.supplier, entry.code))?.name == entry.name
+    and @is_latest(entry.supplier, entry.code, entry.current)
+}
+
+pub spec fn Catalog.is_registered(self, supplier: Str, code: Str) -> Bool {
+  @components.row((supplier, code)) is not none
+}
+
 fn Catalog.current(self, supplier: Str, code: Str) -> Revision? {
-  claim if result is some(revision) { @has_revision(supplier, code, revision) }
+  claim @is_latest(supplier, code, result)
 
   for row in @declarations.all().under((supplier, code)).reversed() {
     return Revision { number: row.key().2, declaration: row.value() }
@@ -54,7 +74,13 @@ fn Catalog.current(self, supplier: Str, code: Str) -> Revision? {
 // Returns none if there's no such component, or if the caller may not know of it.
 pub fn Catalog.find(self, caller: SignedIn<Text>, id: ComponentId) -> Entry? {
   claim if is_competitor(caller.id, caller.role, id.supplier) { result is none }
-  claim if result?.current is some(revision) { @has_revision(id.supplier, id.code, revision) }
+  claim if caller.role == access.designer_role or caller.id == id.supplier {
+    (result is not none) == @is_registered(id.supplier, id.code)
+  }
+
+  claim if result is some(entry) {
+    entry.supplier == id.supplier and entry.code == id.code and @has_entry(entry)
+  }
 
   if not access.may_see(caller, id.supplier) { return none }
 
@@ -71,9 +97,7 @@ pub fn Catalog.has(self, tx: Tx, id: ComponentId) -> Bool {
 // Lists the components that the caller may see.
 pub fn Catalog.list(self, caller: SignedIn<Text>, paging: Paging) -> store.Page<Entry> {
   claim every entry in result.items { not is_competitor(caller.id, caller.role, entry.supplier) }
-  claim every entry in result.items {
-    if entry.current is some(revision) { @has_revision(entry.supplier, entry.code, revision) }
-  }
+  claim every entry in result.items { @has_entry(entry) }
 
   // A supplier's walk never touches a competitor's rows, so its cursor and its time don't either.
   is_designer = caller.role == access.designer_role
@@ -105,6 +129,9 @@ pub fn Catalog.revisions(
 // Adds a component or renames it. Returns true if it's new.
 pub fn Catalog.register(edit self, tx: Tx, id: ComponentId, name: Title) -> Bool {
   claim if is_competitor(tx.user_id, tx.role, id.supplier) { fails }
+  claim if tx.role == access.designer_role or tx.user_id == id.supplier {
+    succeeds and @components.row((id.supplier, id.code))?.name == name
+  }
 
   if not access.may_change(tx, id.supplier) { fail error.not_found() }
 
@@ -117,7 +144,12 @@ pub fn Catalog.register(edit self, tx: Tx, id: ComponentId, name: Title) -> Bool
 pub fn Catalog.declare(edit self, tx: Tx, id: ComponentId, materials: Materials) -> Revision {
   claim if is_competitor(tx.user_id, tx.role, id.supplier) { fails }
   claim if succeeds {
-    result.declaration.materials == materials and @has_revision(id.supplier, id.code, result)
+    result.declaration.materials == materials and @is_latest(id.supplier, id.code, result)
+  }
+
+  // A supplier can always declare a component of its own.
+  claim if tx.role == access.supplier_role and tx.user_id == id.supplier {
+    succeeds == @is_registered(id.supplier, id.code)
   }
 
   if tx.role == access.designer_role { fail error.forbidden("only its supplier can declare it") }
