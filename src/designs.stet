@@ -1,5 +1,7 @@
 // The designers' assemblies. An assembly names its components' suppliers, so the table is private,
 // a read of it takes a Designer, and a rule refuses anyone else's change.
+part proofs/nesting
+
 import error
 import json { Json }
 import server/saved_state { Tx }
@@ -37,11 +39,19 @@ pub data Assembly {
 
 pub Assembly is Json
 
+pub spec fn Assembly.holds(self, inner: Str) -> Bool {
+  any line in @assemblies { line.id == inner }
+}
+
 // Finds an assembly by the id of any that it holds directly.
 pub data Holders { of: store.Index<Text> }
 
 pub Holders is store.Indexes<Text, Assembly> {
   fn add_keys(edit self, _id: Text, assembly: Assembly) {
+    claim every inner: Text {
+      @of.has(inner) == (old @of.has(inner) or assembly.holds(inner))
+    }
+
     for line in assembly.assemblies { @of.add(line.id) }
   }
 }
@@ -53,6 +63,27 @@ pub type Designs {
 pub Designs is store.Tables
 
 pub fn Designs.new() -> Designs { Designs {} }
+
+pub spec fn Designs.row(self, id: Str) -> Assembly? { @assemblies.row(id) }
+
+pub spec fn Designs.holds(self, outer: Str, inner: Str) -> Bool {
+  @row(outer) is some(assembly) and assembly.holds(inner)
+}
+
+// Whether `inner` is at most `depth` levels down from `outer`.
+spec fn Designs.reaches(self, outer: Str, inner: Str, depth: Int) -> Bool {
+  decreases depth
+
+  depth > 0
+    and @row(outer) is some(assembly)
+    and any line in assembly.assemblies { line.id == inner or @reaches(line.id, inner, depth - 1) }
+}
+
+spec data Depth { levels: Int }  // Unlike an Int, this has no limit.
+
+pub spec fn Designs.is_inside(self, inner: Str, outer: Str) -> Bool {
+  any depth: Depth { @reaches(outer, inner, depth.levels) }
+}
 
 pub fn Designs.find(self, _: Designer, id: Str) -> Assembly? { @assemblies.get(id) }
 
@@ -108,19 +139,49 @@ pub fn Designs.remove(edit self, id: Str) {
   @assemblies.remove(id)
 }
 
-fn Designs.is_held(self, id: Str) -> Bool { @assemblies.count_by(it => it.of, id) > 0 }
+fn Designs.is_held(self, id: Str) -> Bool {
+  claim result == any outer: Text { @holds(outer, id) }
+
+  @assemblies.count_by(it => it.of, id) > 0
+}
 
 // This searches outward, so it costs nothing for a new assembly, however much that holds.
 fn Designs.is_inside_itself(self, id: Str) -> Bool {
+  claim result == @is_inside(id, id)
+
   var seen = Set<Text>(), waiting: List<Text> = [id]
   while waiting.pop() is some(inner) {
-    for holder in @assemblies.all_with_key(it => it.of, inner).keys() {
+    invariant not seen.has(id)
+    invariant every each in waiting { each == id or @is_inside(id, each) }
+    invariant every each: Text {
+      if each == id or seen.has(each) { waiting.has(each) or @has_holders_in(each, seen) }
+    }
+
+    holders = @holders_of(inner)
+    for at, holder in holders {
+      invariant not seen.has(id)
+      invariant every each in waiting { each == id or @is_inside(id, each) }
+      invariant every i in 0..at { seen.has(holders[i]) }
+      invariant every each: Text {
+        if each != inner and (each == id or seen.has(each)) {
+          waiting.has(each) or @has_holders_in(each, seen)
+        }
+      }
+
+      proof holder_is_outside(self, holder, inner, id)
       if holder == id { return true }
       if seen.add(holder) { waiting.push(holder) }
     }
   }
 
+  proof search_misses_nothing(self, id, seen)
   false
+}
+
+fn Designs.holders_of(self, id: Str) -> List<Text> {
+  claim every outer: Text { result.has(outer) == @holds(outer, id) }
+
+  @assemblies.all_with_key(it => it.of, id).keys()
 }
 
 pub fn check_rules(before: Designs, after: Designs, catalog: Catalog, edit tx: Tx) {
