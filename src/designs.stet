@@ -85,6 +85,23 @@ pub spec fn Designs.is_inside(self, inner: Str, outer: Str) -> Bool {
   any depth: Depth { @reaches(outer, inner, depth.levels) }
 }
 
+// Whether all that the assembly holds exists, and is of no higher level. This doesn't use
+// `can_hold` or the ranks, or a mistake there would change the rule along with the code.
+pub spec fn Designs.has_parts_for(self, catalog: Catalog, assembly: Assembly) -> Bool {
+  (every line in assembly.components { catalog.is_registered(line.supplier, line.code) })
+    and every line in assembly.assemblies {
+      @row(line.id) is some(inner)
+        and (assembly.level, inner.level) is not (:pack, :case | :pallet) | (:case, :pallet)
+    }
+}
+
+// Rule 6 of NOTES.md.
+pub spec fn Designs.make_sense(self, catalog: Catalog) -> Bool {
+  (every id: Text {
+    if @row(id) is some(assembly) { @has_parts_for(catalog, assembly) }
+  }) and every id: Text { not @is_inside(id, id) }
+}
+
 pub fn Designs.find(self, _: Designer, id: Str) -> Assembly? { @assemblies.get(id) }
 
 pub fn Designs.list(self, _: Designer, paging: Paging) -> store.Page<(Text, Assembly)> {
@@ -93,6 +110,9 @@ pub fn Designs.list(self, _: Designer, paging: Paging) -> store.Page<(Text, Asse
 
 // Fails with a 422 that names the first line that the assembly can't have.
 fn Designs.check_lines(self, tx: Tx, catalog: Catalog, assembly: Assembly) {
+  claim if succeeds { @has_parts_for(catalog, assembly) }
+  claim if tx.role == access.designer_role and @has_parts_for(catalog, assembly) { succeeds }
+
   for at, line in assembly.components {
     if not catalog.has(tx, line.id()) {
       unknown = error.new(422, "isn't a registered component", code: "unknown_component")
@@ -114,11 +134,36 @@ fn Designs.check_lines(self, tx: Tx, catalog: Catalog, assembly: Assembly) {
 }
 
 pub fn Designs.add(edit self, tx: Tx, catalog: Catalog, id: Str, assembly: Assembly) {
+  claim if succeeds and (old self).make_sense(catalog) { @make_sense(catalog) }
+  claim if succeeds {
+    @row(id) == assembly and @assemblies.differs_only_at(old @assemblies, id)
+  }
+
+  claim if tx.role == access.designer_role and (old self).has_parts_for(catalog, assembly) {
+    succeeds
+  }
+
   @check_lines(tx, catalog, assembly)
   @assemblies.insert(id, assembly)
+  proof if (old self).make_sense(catalog) {
+    search_misses_nothing(self, id, Set<Text>())
+    new_cycle_passes_through_edit(old self, self, id)
+  }
 }
 
 pub fn Designs.replace(edit self, tx: Tx, catalog: Catalog, id: Str, assembly: Assembly) {
+  claim if succeeds and (old self).make_sense(catalog) { @make_sense(catalog) }
+  claim if succeeds {
+    @row(id) == assembly and @assemblies.differs_only_at(old @assemblies, id)
+  }
+
+  // An edit that fits is refused only if it makes a cycle.
+  claim if tx.role == access.designer_role
+      and (old self).row(id)?.level == assembly.level
+      and (old self).has_parts_for(catalog, assembly) {
+    succeeds or @is_inside(id, id)
+  }
+
   if error.found(@assemblies.get(id)).level != assembly.level {
     fail error.with_field(error.conflict("can't be changed", code: "level_is_fixed"), "level")
   }
@@ -128,15 +173,25 @@ pub fn Designs.replace(edit self, tx: Tx, catalog: Catalog, id: Str, assembly: A
   if @is_inside_itself(id) {
     fail error.conflict("the assembly would hold itself", code: "holds_itself")
   }
+
+  proof new_cycle_passes_through_edit(old self, self, id)
 }
 
 pub fn Designs.remove(edit self, id: Str) {
+  claim every catalog: Catalog {
+    if succeeds and (old self).make_sense(catalog) { @make_sense(catalog) }
+  }
+
+  claim succeeds
+    == ((old self).row(id) is not none and not any outer: Text { (old self).holds(outer, id) })
+
   if not @assemblies.has(id) { fail error.not_found() }
   if @is_held(id) {
     fail error.conflict("another assembly holds this one", code: "in_use")
   }
 
   @assemblies.remove(id)
+  proof new_cycle_passes_through_edit(old self, self, id)
 }
 
 fn Designs.is_held(self, id: Str) -> Bool {

@@ -10,6 +10,10 @@ pub State is store.Tables
 
 pub const database = saved_state.Database<State>.new()
 
+pub spec fn State.makes_sense(self) -> Bool { @designs.make_sense(@catalog) }
+
+pub proof fn new_state_makes_sense() { claim State {}.makes_sense() }
+
 pub State is saved_state.Stored {
   fn rules(before: State, after: State, edit tx: Tx) {
     (was, now) = (before.catalog, after.catalog)
@@ -33,5 +37,10 @@ pub State is saved_state.Stored {
 
     catalog.check_quotas(was, now, edit tx)
     designs.check_rules(before.designs, after.designs, after.catalog, edit tx)
+
+    // The `if` leaves out the tests that break a rule on purpose. No route may skip a proof.
+    if not tx.skips_proof {
+      proved require if before.makes_sense() { after.makes_sense() }
+    }
   }
 }

@@ -64,3 +64,85 @@ proof fn search_reaches(designs: Designs, id: Str, seen: Set<Text>, levels: Int)
 
   if levels > 0 { search_reaches(designs, id, seen, levels - 1) }
 }
+
+// Editing one assembly can only make a cycle that has that assembly in it.
+proof fn new_cycle_passes_through_edit(before: Designs, after: Designs, edited: Str) {
+  require every id: Text { id == edited or after.row(id) == before.row(id) }
+  require not after.is_inside(edited, edited)
+  claim every id: Text {
+    if after.is_inside(id, id) { before.is_inside(id, id) }
+  }
+
+  prove every id: Text {
+    every depth: Depth {
+      if after.reaches(id, id, depth.levels) { before.is_inside(id, id) }
+    }
+  } by {
+    new_way_passes_through_edit(before, after, edited, id, id, depth.levels)
+    if after.is_inside(edited, id) and after.is_inside(id, edited) {
+      inside_is_transitive(after, edited, id, edited)
+    }
+  }
+}
+
+proof fn new_way_passes_through_edit(
+  before: Designs,
+  after: Designs,
+  edited: Str,
+  outer: Str,
+  inner: Str,
+  levels: Int,
+) {
+  require every id: Text { id == edited or after.row(id) == before.row(id) }
+  require after.reaches(outer, inner, levels)
+  claim before.reaches(outer, inner, levels)
+    or ((outer == edited or after.is_inside(edited, outer)) and after.is_inside(inner, edited))
+  decreases levels
+
+  reached_is_inside(after, outer, inner, levels)
+  next = first_step(after, outer, inner, levels)
+  if next != inner {
+    new_way_passes_through_edit(before, after, edited, next, inner, levels - 1)
+    if next == edited or after.is_inside(edited, next) {
+      holder_is_outside(after, outer, next, edited)
+    }
+  }
+}
+
+// The assembly that `outer` holds on its way to `inner`.
+spec fn first_step(designs: Designs, outer: Str, inner: Str, levels: Int) -> Text {
+  claim if designs.reaches(outer, inner, levels) {
+    designs.holds(outer, result) and (result == inner or designs.reaches(result, inner, levels - 1))
+  }
+
+  assembly = designs.row(outer) else return inner
+  line = assembly.assemblies.first_where(line => {
+    line.id == inner or designs.reaches(line.id, inner, levels - 1)
+  })
+
+  line?.id else inner
+}
+
+pub proof fn inside_is_transitive(designs: Designs, outer: Str, middle: Str, inner: Str) {
+  require designs.is_inside(middle, outer), designs.is_inside(inner, middle)
+  claim designs.is_inside(inner, outer)
+
+  prove every depth: Depth {
+    if designs.reaches(outer, middle, depth.levels) { designs.is_inside(inner, outer) }
+  } by {
+    reach_is_transitive(designs, outer, middle, inner, depth.levels)
+  }
+}
+
+proof fn reach_is_transitive(designs: Designs, outer: Str, middle: Str, inner: Str, levels: Int) {
+  require designs.reaches(outer, middle, levels), designs.is_inside(inner, middle)
+  claim designs.is_inside(inner, outer)
+  decreases levels
+
+  next = first_step(designs, outer, middle, levels)
+  if next != middle {
+    reach_is_transitive(designs, next, middle, inner, levels - 1)
+  }
+
+  holder_is_outside(designs, outer, next, inner)
+}
