@@ -82,8 +82,20 @@ pub fn Catalog.find(self, caller: SignedIn<Text>, id: ComponentId) -> Entry? {
     entry.supplier == id.supplier and entry.code == id.code and @has_entry(entry)
   }
 
-  if not access.may_see(caller, id.supplier) { return none }
+  if access.may_see(caller, id.supplier) { @entry(id) } else { none }
+}
 
+// A designer may know of every component.
+pub fn Catalog.find_for_designer(self, _: access.Designer, id: ComponentId) -> Entry? {
+  claim (result is not none) == @is_registered(id.supplier, id.code)
+  claim if result is some(entry) {
+    entry.supplier == id.supplier and entry.code == id.code and @has_entry(entry)
+  }
+
+  @entry(id)
+}
+
+fn Catalog.entry(self, id: ComponentId) -> Entry? {
   ComponentId { supplier, code } = id
   component = try @components.get(id.key())
   Entry { supplier, code, name: component.name, current: @current(supplier, code) }

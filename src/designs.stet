@@ -85,6 +85,15 @@ pub spec fn Designs.is_inside(self, inner: Str, outer: Str) -> Bool {
   any depth: Depth { @reaches(outer, inner, depth.levels) }
 }
 
+// Whether the component is anywhere in the assembly `root`, at any depth.
+pub spec fn Designs.uses_component(self, root: Str, supplier: Str, code: Str) -> Bool {
+  any id: Text {
+    (id == root or @is_inside(id, root))
+      and @row(id) is some(assembly)
+      and any line in assembly.components { line.supplier == supplier and line.code == code }
+  }
+}
+
 // Whether all that the assembly holds exists, and is of no higher level. This doesn't use
 // `can_hold` or the ranks, or a mistake there would change the rule along with the code.
 pub spec fn Designs.has_parts_for(self, catalog: Catalog, assembly: Assembly) -> Bool {

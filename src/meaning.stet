@@ -37,7 +37,7 @@ pub spec fn in_part(parts: [Part], at: Int, measure: Measure) -> Int {
   if not (0 <= at < parts.size) { return 0 }
   match parts[at] {
     :component(entry) => in_component(entry, measure)
-    :assembly(lines) => in_lines(parts, at, lines, measure)
+    :assembly(_, lines) => in_lines(parts, at, lines, measure)
   }
 }
 
@@ -57,7 +57,7 @@ pub spec fn is_fully_declared(parts: [Part], at: Int) -> Bool {
   if not (0 <= at < parts.size) { return true }
   match parts[at] {
     :component(entry) => entry.current is not none
-    :assembly(lines) => every line in lines {
+    :assembly(_, lines) => every line in lines {
       line.part >= at or is_fully_declared(parts, line.part)
     }
   }
@@ -70,7 +70,7 @@ pub proof fn gaps_are_counted(bill: Bill, at: Int) {
   claim (in_part(bill.parts, at, :undeclared_pieces) == 0) == is_fully_declared(bill.parts, at)
   decreases (at, 1, 0)
 
-  if bill.parts[at] is :assembly(lines) { gaps_in_lines_are_counted(bill, at, lines) }
+  if bill.parts[at] is :assembly(_, lines) { gaps_in_lines_are_counted(bill, at, lines) }
 }
 
 proof fn gaps_in_lines_are_counted(bill: Bill, at: Int, lines: [Line]) {
@@ -92,7 +92,7 @@ pub proof fn recycled_is_within_weight(parts: [Part], at: Int, name: Text?) {
   claim 0 <= in_part(parts, at, :recycled(name)) <= in_part(parts, at, :weight(name))
   decreases (at, 1, 0)
 
-  if 0 <= at < parts.size and parts[at] is :assembly(lines) {
+  if 0 <= at < parts.size and parts[at] is :assembly(_, lines) {
     recycled_in_lines_is_within_weight(parts, at, lines, name)
   }
 }

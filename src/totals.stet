@@ -8,13 +8,13 @@ import ./meaning { Measure, in_component, in_lines, in_material, in_part }
 
 // `part` is a position in the same Bill.
 pub data Line { part: Size, quantity: Quantity }
-pub type Part = component(Entry) | assembly(List<Line>)
+pub type Part = component(Entry) | assembly(id: Text, lines: List<Line>)
 
 // An assembly and all that's inside it. Each part is listed once, after everything that it holds,
 // so the last is the assembly itself.
 pub data Bill { parts: List<Part> }
   where parts.size > 0 and every at, part in parts {
-    if part is :assembly(lines) {
+    if part is :assembly(_, lines) {
       every line in lines { line.part < at }
     }
   }
@@ -122,7 +122,7 @@ proof fn empty_pile(parts: [Part], counts: [Integer], end: Int, measure: Measure
 // Replaces the pile's copies of the assembly at `at` with what they hold.
 fn unpack_one(bill: Bill, at: Size, lines: [Line], edit counts: List<Integer>) {
   proved require at < counts.size == bill.parts.size
-  proved require bill.parts[at] is :assembly(held) and held == lines
+  proved require bill.parts[at] is :assembly(_, held) and held == lines
   claim counts.size == bill.parts.size and counts[at].value() == 0
   claim every i in at + 1..counts.size { counts[i].value() == (old counts)[i].value() }
   claim every measure: Measure {
@@ -186,7 +186,7 @@ fn unpack(bill: Bill) -> List<Integer> {
         == in_part(bill.parts, counts.size - 1, measure)
     }
 
-    if part is :assembly(lines) { unpack_one(bill, at, lines, edit counts) }
+    if part is :assembly(_, lines) { unpack_one(bill, at, lines, edit counts) }
   }
 
   counts

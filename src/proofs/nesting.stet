@@ -146,3 +146,23 @@ proof fn reach_is_transitive(designs: Designs, outer: Str, middle: Str, inner: S
 
   holder_is_outside(designs, outer, next, inner)
 }
+
+// What an assembly holds is inside it, and inside all that it's inside.
+pub proof fn held_are_inside(designs: Designs, id: Str) {
+  claim every inner: Text {
+    if designs.holds(id, inner) { designs.is_inside(inner, id) }
+  } by {
+    holder_is_outside(designs, id, inner, inner)
+  }
+
+  claim every inner: Text {
+    every outer: Text {
+      if designs.holds(id, inner) and designs.is_inside(id, outer) {
+        designs.is_inside(inner, outer)
+      }
+    }
+  } by {
+    holder_is_outside(designs, id, inner, inner)
+    inside_is_transitive(designs, outer, id, inner)
+  }
+}
