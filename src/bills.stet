@@ -1,6 +1,7 @@
 // Gathers all that's inside an assembly, with each component's current declaration.
 import ./access { Designer }
 import ./designs { Assembly }
+import ./meaning { has_each_component_once, is_component_at }
 import ./names { ComponentId }
 import ./state { State }
 import ./totals { Bill, Line, Part }
@@ -35,20 +36,6 @@ spec fn match_lines(parts: [Part], lines: [Line], stored: Assembly) -> Bool {
       lines[first_inner + i].quantity == line.quantity
         and is_assembly_at(parts, lines[first_inner + i].part, line.id)
     }
-}
-
-pub spec fn has_each_component_once(parts: [Part]) -> Bool {
-  every at, part in parts {
-    if part is :component(entry) {
-      every other in 0..at {
-        not is_component_at(parts, other, entry.supplier, entry.code)
-      }
-    }
-  }
-}
-
-pub spec fn is_component_at(parts: [Part], at: Int, supplier: Str, code: Str) -> Bool {
-  parts.get(at) is some(:component(entry)) and entry.supplier == supplier and entry.code == code
 }
 
 spec fn is_assembly_at(parts: [Part], at: Int, id: Str) -> Bool {

@@ -4,7 +4,11 @@ import ./materials { Material }
 import ./totals { Bill, Line, Part }
 
 // Something that can be totaled. A mass is in picograms, of one material or, with none, of all.
-pub type Measure = weight(Text?) | recycled(Text?) | undeclared_pieces
+pub type Measure =
+  | weight(Text?)
+  | recycled(Text?)
+  | undeclared_pieces
+  | pieces_of(supplier: Text, code: Text)
 
 pub spec fn in_material(material: Material, measure: Measure) -> Int {
   micrograms = material.grams.units
@@ -19,11 +23,15 @@ pub spec fn in_material(material: Material, measure: Measure) -> Int {
     } else {
       0
     }
-    :undeclared_pieces => 0
+    :undeclared_pieces | :pieces_of(_, _) => 0
   }
 }
 
 pub spec fn in_component(entry: Entry, measure: Measure) -> Int {
+  if measure is :pieces_of(supplier, code) {
+    return if entry.supplier == supplier and entry.code == code { 1 } else { 0 }
+  }
+
   match entry.current {
     some(revision) => revision.declaration.materials.sum(material => in_material(material, measure))
     none => if measure is :undeclared_pieces { 1 } else { 0 }
@@ -48,6 +56,25 @@ pub spec fn in_lines(parts: [Part], at: Int, lines: [Line], measure: Measure) ->
   line = lines.last() else return 0
   in_last = if line.part < at { line.quantity * in_part(parts, line.part, measure) } else { 0 }
   in_lines(parts, at, lines[..lines.size - 1], measure) + in_last
+}
+
+// How much there is in the whole assembly, which is the last part.
+pub spec fn in_all(parts: [Part], measure: Measure) -> Int {
+  in_part(parts, parts.size - 1, measure)
+}
+
+pub spec fn has_each_component_once(parts: [Part]) -> Bool {
+  every at, part in parts {
+    if part is :component(entry) {
+      every other in 0..at {
+        not is_component_at(parts, other, entry.supplier, entry.code)
+      }
+    }
+  }
+}
+
+pub spec fn is_component_at(parts: [Part], at: Int, supplier: Str, code: Str) -> Bool {
+  parts.get(at) is some(:component(entry)) and entry.supplier == supplier and entry.code == code
 }
 
 // Whether every component inside the part at `at` has a declaration.

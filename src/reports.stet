@@ -8,9 +8,10 @@ import ./access { Designer }
 import ./bills
 import ./designs { Level }
 import ./figures { Figures, figures_of }
-import ./meaning
+import ./catalog { Entry }
+import ./meaning { in_all }
 import ./state { database }
-import ./totals { Bill, Tally, Totals }
+import ./totals { Bill, Part, Tally, Totals }
 
 pub fn add_routes(edit router: http.Router<Text>) {
   // This is enough for a design that uses a supplier's whole quota, with no two materials alike.
@@ -41,18 +42,128 @@ Report is Json { writes_null = true }
 
 data ReportReply is Json { id: Text, name: Text, level: Level, report: Flat<Report> }
 
-fn breakdown_of(tally: Tally) -> Breakdown {
+// Whether these are the exact figures of one material in the parts or, with none, of all.
+spec fn are_figures_of(figures: Flat<Figures>, parts: [Part], material: Text?) -> Bool {
+  figures.value.show(in_all(parts, :weight(material)), in_all(parts, :recycled(material)))
+}
+
+// Whether every figure is exact, and each material that weighs anything is listed once.
+spec fn Breakdown.is_of(self, parts: [Part]) -> Bool {
+  are_figures_of(@overall, parts, none)
+    and (every each in @materials { are_figures_of(each.figures, parts, each.material) })
+    and @materials.all_distinct(each => each.material)
+    and every name: Text {
+      in_all(parts, :weight(name)) == 0 or any each in @materials { each.material == name }
+    }
+}
+
+spec fn Use.is_of(self, entry: Entry, parts: [Part]) -> Bool {
+  @supplier == entry.supplier
+    and @code == entry.code
+    and @name == entry.name
+    and @revision == entry.current?.number
+    and @count == signed_decimal(in_all(parts, :pieces_of(entry.supplier, entry.code)))
+}
+
+// Whether the list has each of the components once, and nothing else.
+spec fn are_uses_of(uses: [Use], parts: [Part]) -> Bool {
+  (every use in uses {
+    any part in parts { part is :component(entry) and use.is_of(entry, parts) }
+  })
+    and (every part in parts {
+      if part is :component(entry) {
+        any use in uses { use.is_of(entry, parts) }
+      }
+    })
+    and uses.all_distinct(use => (use.supplier, use.code))
+}
+
+// There's a total just when everything inside has been declared. Otherwise the figures are there
+// under the other name.
+spec fn Report.is_of(self, parts: [Part]) -> Bool {
+  (shown, absent) = if @complete { (@total, @declared_so_far) } else { (@declared_so_far, @total) }
+  @complete == meaning.is_fully_declared(parts, parts.size - 1)
+    and shown is some(breakdown)
+    and breakdown.is_of(parts)
+    and absent is none
+    and are_uses_of(@components, parts)
+    and @missing == @components.filter(use => use.revision is none)
+}
+
+fn breakdown_of(bill: Bill, tally: Tally) -> Breakdown {
+  proved require every measure: meaning.Measure {
+    measure is :pieces_of(_, _) or tally.amount(measure) == in_all(bill.parts, measure)
+  }
+
+  claim result.is_of(bill.parts)
+
+  prove every name: Text? {
+    0 <= tally.amount(:recycled(name)) <= tally.amount(:weight(name))
+  } by {
+    meaning.recycled_is_within_weight(bill.parts, bill.parts.size - 1, name)
+  }
+
+  Breakdown { overall: Flat(figures_of(tally.overall)), materials: material_figures(tally) }
+}
+
+fn material_figures(tally: Tally) -> List<MaterialFigures> {
+  claim every each in result {
+    tally.by_material.get(each.material) is some(mass) and each.figures.value == figures_of(mass)
+  }
+
+  claim every name: Text {
+    if tally.by_material.has(name) {
+      any each in result { each.material == name }
+    }
+  }
+
+  claim result.all_distinct(each => each.material)
+
   var materials = tally.by_material.map((material, mass) => {
     MaterialFigures { material, figures: Flat(figures_of(mass)) }
   })
 
+  prove every i, entry in tally.by_material.entry_list() {
+    materials[i].material == entry.key and materials[i].figures.value == figures_of(entry.value)
+  }
+
+  prove materials.all_distinct(each => each.material)
+  prove every name: Text {
+    if tally.by_material.has(name) {
+      any each in materials { each.material == name }
+    }
+  }
+
   materials.sort_by(each => each.material[..])
-  Breakdown { overall: Flat(figures_of(tally.overall)), materials }
+  materials
 }
 
 fn uses_in(bill: Bill, totals: Totals) -> List<Use> {
+  proved require meaning.has_each_component_once(bill.parts), totals.counts.size == bill.parts.size
+  proved require every at, part in bill.parts {
+    if part is :component(entry) {
+      totals.counts[at].value() == in_all(bill.parts, :pieces_of(entry.supplier, entry.code))
+    }
+  }
+
+  claim are_uses_of(result, bill.parts)
+
   var uses = List<Use>()
   for at, part in bill.parts {
+    invariant every use in uses {
+      any i in 0..at {
+        bill.parts[i] is :component(entry) and use.is_of(entry, bill.parts)
+      }
+    }
+
+    invariant every i in 0..at {
+      if bill.parts[i] is :component(entry) {
+        any use in uses { use.is_of(entry, bill.parts) }
+      }
+    }
+
+    invariant uses.all_distinct(use => (use.supplier, use.code))
+
     :component(entry) = part else continue
     uses.push(Use {
       supplier: entry.supplier,
@@ -68,15 +179,14 @@ fn uses_in(bill: Bill, totals: Totals) -> List<Use> {
 }
 
 fn report_on(bill: Bill) -> Report {
-  // There's a total just when everything inside has been declared.
-  claim result.complete == meaning.is_fully_declared(bill.parts, bill.parts.size - 1)
-  claim (result.total is not none) == result.complete
+  proved require meaning.has_each_component_once(bill.parts)
+  claim result.is_of(bill.parts)
 
   proof meaning.gaps_are_counted(bill, bill.parts.size - 1)
   sums = totals.add_up(bill)
   components = uses_in(bill, sums)
   missing = components.filter(each => each.revision is none)
-  breakdown = breakdown_of(sums.tally)
+  breakdown = breakdown_of(bill, sums.tally)
   if sums.tally.undeclared.is_zero() {
     Report { complete: true, total: breakdown, declared_so_far: none, missing, components }
   } else {

@@ -4,7 +4,7 @@ import big { Integer }
 import ./catalog { Entry }
 import ./designs { Quantity }
 import ./materials { Material }
-import ./meaning { Measure, in_component, in_lines, in_material, in_part }
+import ./meaning { Measure, in_all, in_component, in_lines, in_material, in_part }
 
 // `part` is a position in the same Bill.
 pub data Line { part: Size, quantity: Quantity }
@@ -42,7 +42,8 @@ fn Mass.plus(self, other: Mass) -> Mass {
 // `undeclared` is how many pieces have no declaration, and so aren't in the masses.
 pub data Tally { overall: Mass, by_material: Map<Text, Mass>, undeclared: Integer }
 
-// What the tally says of a measure. A material that it doesn't list has no mass.
+// What the tally says of a measure. A material that it doesn't list has no mass, and it doesn't
+// keep each component's pieces.
 pub spec fn Tally.amount(self, measure: Measure) -> Int {
   match measure {
     :weight(none) => @overall.weight.value()
@@ -58,6 +59,7 @@ pub spec fn Tally.amount(self, measure: Measure) -> Int {
       0
     }
     :undeclared_pieces => @undeclared.value()
+    :pieces_of(_, _) => 0
   }
 }
 
@@ -74,7 +76,9 @@ fn Tally.add_material(edit self, material: Material, count: Integer) {
 
 fn Tally.add_component(edit self, entry: Entry, count: Integer) {
   claim every measure: Measure {
-    @amount(measure) == (old self).amount(measure) + count.value() * in_component(entry, measure)
+    measure is :pieces_of(_, _)
+      or @amount(measure)
+        == (old self).amount(measure) + count.value() * in_component(entry, measure)
   }
 
   if entry.current is some(revision) {
@@ -117,6 +121,18 @@ proof fn empty_pile(parts: [Part], counts: [Integer], end: Int, measure: Measure
   claim in_pile(parts, counts, end, measure) == 0
 
   if end > 0 { empty_pile(parts, counts, end - 1, measure) }
+}
+
+// Once a pile has no assemblies left, all of a component's pieces are at its one position.
+proof fn pieces_in_pile(parts: [Part], counts: [Integer], at: Int, entry: Entry, end: Int) {
+  require 0 <= end <= counts.size == parts.size,
+    parts.get(at) is some(:component(its)) and its == entry
+  require meaning.has_each_component_once(parts)
+  require every i, part in parts { part is :component(_) or counts[i].value() == 0 }
+  claim in_pile(parts, counts, end, :pieces_of(entry.supplier, entry.code))
+    == if at < end { counts[at].value() } else { 0 }
+
+  if end > 0 { pieces_in_pile(parts, counts, at, entry, end - 1) }
 }
 
 // Replaces the pile's copies of the assembly at `at` with what they hold.
@@ -198,14 +214,27 @@ pub data Totals { tally: Tally, counts: List<Integer> }
 pub fn add_up(bill: Bill) -> Totals {
   // Every figure is exact, overall and for each material, at any depth.
   claim every measure: Measure {
-    result.tally.amount(measure) == in_part(bill.parts, bill.parts.size - 1, measure)
+    measure is :pieces_of(_, _) or result.tally.amount(measure) == in_all(bill.parts, measure)
+  }
+
+  // So is each component's count.
+  claim result.counts.size == bill.parts.size
+  claim every at, part in bill.parts {
+    if part is :component(entry) and meaning.has_each_component_once(bill.parts) {
+      result.counts[at].value() == in_all(bill.parts, :pieces_of(entry.supplier, entry.code))
+    }
+  } by {
+    if part is :component(entry) and meaning.has_each_component_once(bill.parts) {
+      pieces_in_pile(bill.parts, result.counts, at, entry, bill.parts.size)
+    }
   }
 
   counts = unpack(bill)
   var tally = Tally { overall: Mass.zero(), by_material: Map(), undeclared: Integer.from_int(0) }
   for at, part in bill.parts {
     invariant every measure: Measure {
-      tally.amount(measure) == in_pile(bill.parts, counts, at, measure)
+      measure is :pieces_of(_, _)
+        or tally.amount(measure) == in_pile(bill.parts, counts, at, measure)
     }
 
     if part is :component(entry) { tally.add_component(entry, counts[at]) }
