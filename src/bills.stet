@@ -1,7 +1,7 @@
 // Gathers all that's inside an assembly, with each component's current declaration.
 import ./access { Designer }
 import ./designs { Assembly }
-import ./meaning { has_each_component_once, is_component_at }
+import ./meaning { has_each_component_once, is_component_at, is_fully_declared }
 import ./names { ComponentId }
 import ./state { State }
 import ./totals { Bill, Line, Part }
@@ -221,4 +221,27 @@ pub fn bill_of(state: State, designer: Designer, root: Str) -> Bill {
   }
 
   Bill { parts: builder.parts }
+}
+
+// A bill leaves out no component, however deep it is.
+pub proof fn has_every_component(parts: [Part], state: State, root: Str, supplier: Str, code: Str) {
+  require is_bill_for(parts, state, root), state.designs.uses_component(root, supplier, code)
+  claim any at in 0..parts.size { is_component_at(parts, at, supplier, code) }
+
+  designs.passes_inward(state.designs, root, id => any at in 0..parts.size {
+    is_assembly_at(parts, at, id)
+  })
+}
+
+// Nor has it a stray one, which would be listed as missing though the total was complete.
+pub proof fn has_no_stray_gap(bill: Bill, state: State, root: Str) {
+  require is_bill_for(bill.parts, state, root), is_fully_declared(bill.parts, bill.parts.size - 1)
+  claim every part in bill.parts {
+    if part is :component(entry) { entry.current is not none }
+  }
+
+  parts = bill.parts
+  designs.passes_inward(state.designs, root, id => any at in 0..parts.size {
+    is_assembly_at(parts, at, id) and is_fully_declared(parts, at)
+  })
 }

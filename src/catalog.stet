@@ -61,6 +61,10 @@ pub spec fn Catalog.is_registered(self, supplier: Str, code: Str) -> Bool {
   @components.row((supplier, code)) is not none
 }
 
+pub spec fn Catalog.is_declared(self, supplier: Str, code: Str) -> Bool {
+  any number: Int { @declarations.row((supplier, code, number)) is not none }
+}
+
 fn Catalog.current(self, supplier: Str, code: Str) -> Revision? {
   claim @is_latest(supplier, code, result)
 

@@ -114,6 +114,17 @@ proof fn gaps_in_lines_are_counted(bill: Bill, at: Int, lines: [Line]) {
   }
 }
 
+pub proof fn gap_is_a_component(parts: [Part], at: Int) {
+  require every part in parts {
+    if part is :component(entry) { entry.current is not none }
+  }
+
+  claim every i in 0..=at { is_fully_declared(parts, i) }
+  decreases at
+
+  if at > 0 { gap_is_a_component(parts, at - 1) }
+}
+
 // Nothing is ever more than wholly recycled, or less than not at all.
 pub proof fn recycled_is_within_weight(parts: [Part], at: Int, name: Text?) {
   claim 0 <= in_part(parts, at, :recycled(name)) <= in_part(parts, at, :weight(name))

@@ -10,7 +10,7 @@ import ./designs { Level }
 import ./figures { Figures, figures_of }
 import ./catalog { Entry }
 import ./meaning { in_all }
-import ./state { database }
+import ./state { State, database }
 import ./totals { Bill, Part, Tally, Totals }
 
 pub fn add_routes(edit router: http.Router<Text>) {
@@ -194,13 +194,70 @@ fn report_on(bill: Bill) -> Report {
   }
 }
 
+fn reply_for(state: State, designer: Designer, id: Str) -> ReportReply {
+  claim fails == (state.designs.row(id) is none)
+  claim if succeeds {
+    any bill: Bill {
+      bills.is_bill_for(bill.parts, state, id) and result.report.value.is_of(bill.parts)
+    }
+  }
+
+  // These two are in terms of the stored rows alone. Every undeclared component is listed as
+  // missing, and no other is. There's a total just when none is missing.
+  claim if succeeds {
+    every supplier: Text {
+      every code: Text {
+        (any use in result.report.value.missing { use.supplier == supplier and use.code == code })
+          == (state.designs.uses_component(id, supplier, code)
+            and not state.catalog.is_declared(supplier, code))
+      }
+    }
+  }
+
+  claim if succeeds {
+    (result.report.value.total is not none) == result.report.value.missing.is_empty()
+  }
+
+  assembly = error.found(state.designs.find(designer, id))
+  bill = bills.bill_of(state, designer, id)
+  report = report_on(bill)
+  proof missing_are_the_undeclared(report, bill, state, id)
+  ReportReply { id, name: assembly.name, level: assembly.level, report: Flat(report) }
+}
+
+proof fn missing_are_the_undeclared(report: Report, bill: Bill, state: State, id: Str) {
+  require bills.is_bill_for(bill.parts, state, id), report.is_of(bill.parts)
+  claim every use in report.missing {
+    state.designs.uses_component(id, use.supplier, use.code)
+      and not state.catalog.is_declared(use.supplier, use.code)
+  }
+
+  claim every supplier: Text {
+    every code: Text {
+      if state.designs.uses_component(id, supplier, code)
+          and not state.catalog.is_declared(supplier, code) {
+        any use in report.missing { use.supplier == supplier and use.code == code }
+      }
+    }
+  } by {
+    bills.has_every_component(bill.parts, state, id, supplier, code)
+  }
+
+  claim report.complete == report.missing.is_empty()
+
+  if report.complete { bills.has_no_stray_gap(bill, state, id) }
+  prove if report.complete {
+    every use in report.components { use.revision is not none }
+  }
+
+  prove if report.missing.is_empty() { report.complete } by {
+    prove every use in report.components { use.revision is not none }
+    meaning.gap_is_a_component(bill.parts, bill.parts.size - 1)
+  }
+}
+
 // One read sees the data at one moment, so a total never mixes a design with part of a later edit.
 // The JSON is written inside it too, since only there may work go past a request's CPU limit.
 fn show(designer: Designer, request: Request, id: Str) -> Response {
-  database.read(request, state => {
-    assembly = error.found(state.designs.find(designer, id))
-    report = report_on(bills.bill_of(state, designer, id))
-    reply = ReportReply { id, name: assembly.name, level: assembly.level, report: Flat(report) }
-    http.json_of(200, reply)
-  })
+  database.read(request, state => http.json_of(200, reply_for(state, designer, id)))
 }

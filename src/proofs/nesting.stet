@@ -166,3 +166,47 @@ pub proof fn held_are_inside(designs: Designs, id: Str) {
     inside_is_transitive(designs, outer, id, inner)
   }
 }
+
+// What's true of `root`, and passes from each assembly to those that it holds, is true of all
+// that's inside it.
+pub proof fn passes_inward(designs: Designs, root: Str, is_true_of: fn(Str) -> Bool) {
+  require is_true_of(root)
+  require every outer: Text {
+    every inner: Text {
+      if is_true_of(outer) and designs.holds(outer, inner) { is_true_of(inner) }
+    }
+  }
+
+  claim every id: Text {
+    if designs.is_inside(id, root) { is_true_of(id) }
+  }
+
+  prove every id: Text {
+    every depth: Depth {
+      if designs.reaches(root, id, depth.levels) { is_true_of(id) }
+    }
+  } by {
+    passes_down(designs, root, id, depth.levels, is_true_of)
+  }
+}
+
+proof fn passes_down(
+  designs: Designs,
+  from: Str,
+  to: Str,
+  levels: Int,
+  is_true_of: fn(Str) -> Bool,
+) {
+  require is_true_of(from), designs.reaches(from, to, levels)
+  require every outer: Text {
+    every inner: Text {
+      if is_true_of(outer) and designs.holds(outer, inner) { is_true_of(inner) }
+    }
+  }
+
+  claim is_true_of(to)
+  decreases levels
+
+  next = first_step(designs, from, to, levels)
+  if next != to { passes_down(designs, next, to, levels - 1, is_true_of) }
+}
