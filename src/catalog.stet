@@ -115,12 +115,37 @@ pub fn Catalog.list(self, caller: SignedIn<Text>, paging: Paging) -> store.Page<
   claim every entry in result.items { not is_competitor(caller.id, caller.role, entry.supplier) }
   claim every entry in result.items { @has_entry(entry) }
 
-  // A supplier's walk never touches a competitor's rows, so its cursor and its time don't either.
-  is_designer = caller.role == access.designer_role
-  rows = if is_designer { @components.all() } else { @components.all().under(caller.id) }
-  rows.page<Entry>(paging.from, paging.limit, ((supplier, code), component) => {
+  page = @page_of_components(caller, paging)
+  items = page.items.map((((supplier, code), component)) => {
     Entry { supplier, code, name: component.name, current: @current(supplier, code) }
   })
+
+  store.Page { items, next: page.next }
+}
+
+// The privacy proof stops at this and `page_of_revisions`, so they should do nothing more.
+fn Catalog.page_of_components(
+  self,
+  caller: SignedIn<Text>,
+  paging: Paging,
+) -> store.Page<((Text, Text), Component)> {
+  @components_for(caller).page<((Text, Text), Component)>(
+    paging.from,
+    paging.limit,
+    (key, row) => (key, row),
+  )
+}
+
+// A supplier's walk never touches a competitor's rows, so its cursor and its time don't either.
+fn Catalog.components_for(self, caller: SignedIn<Text>) -> store.Iter<(Text, Text), Component> {
+  claim not result.has_started
+  claim every key: (Text, Text) {
+    may_see = caller.role == access.designer_role or key.0 == caller.id
+    result.plan.rows.get(key) == if may_see { @components.row(key) } else { none }
+  }
+
+  is_designer = caller.role == access.designer_role
+  if is_designer { @components.all() } else { @components.all().under(caller.id) }
 }
 
 // Lists a component's declarations, newest first.
@@ -136,10 +161,23 @@ pub fn Catalog.revisions(
   }
 
   _ = error.found(@find(caller, id))
-  rows = @declarations.all().under(id.key()).reversed()
-  rows.page<Revision>(paging.from, paging.limit, ((_, _, number), declaration) => {
+  @page_of_revisions(id, paging)
+}
+
+fn Catalog.page_of_revisions(self, id: ComponentId, paging: Paging) -> store.Page<Revision> {
+  @declarations_of(id).page<Revision>(paging.from, paging.limit, ((_, _, number), declaration) => {
     Revision { number, declaration }
   })
+}
+
+fn Catalog.declarations_of(self, id: ComponentId) -> store.Iter<(Text, Text, Int), Declaration> {
+  claim not result.has_started
+  claim every key: (Text, Text, Int) {
+    is_its_own = key.0 == id.supplier and key.1 == id.code
+    result.plan.rows.get(key) == if is_its_own { @declarations.row(key) } else { none }
+  }
+
+  @declarations.all().under(id.key()).reversed()
 }
 
 // Adds a component or renames it. Returns true if it's new.
@@ -225,4 +263,31 @@ pub fn check_quotas(before: Catalog, after: Catalog, edit tx: Tx) {
     few_revisions,
     message: "This supplier has too many revisions.",
   )
+}
+
+// Whether both have the same rows under this supplier's name. Their other rows may be anything.
+pub spec fn Catalog.agrees_with(self, other: Catalog, supplier: Str) -> Bool {
+  (every code: Text {
+    @components.row((supplier, code)) == other.components.row((supplier, code))
+  })
+    and every code: Text {
+      every number: Int {
+        @declarations.row((supplier, code, number))
+          == other.declarations.row((supplier, code, number))
+      }
+    }
+}
+
+// Where two catalogs agree, a supplier's walks are proved to have the same rows in both. The store
+// doesn't claim that it then cuts the same page from them, so the privacy proof has to suppose it.
+pub spec fn Catalog.pages_as(
+  self,
+  other: Catalog,
+  caller: SignedIn<Text>,
+  id: ComponentId,
+  paging: Paging,
+) -> Bool {
+  identical(@page_of_components(caller, paging), other.page_of_components(caller, paging))
+    and (id.supplier != caller.id
+      or identical(@page_of_revisions(id, paging), other.page_of_revisions(id, paging)))
 }

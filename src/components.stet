@@ -2,10 +2,11 @@
 import error
 import json { Json }
 import server/http { Request, Response, SignedIn }
+import server/saved_state { Tx }
 import server/verbs { Verbs }
 import ./access
 import ./names { Code, ComponentId, Title }
-import ./catalog { Entry }
+import ./catalog { Catalog, Entry }
 import ./paging { PageReply, Paging }
 import ./declarations { RevisionReply }
 import ./state { database }
@@ -25,17 +26,25 @@ fn component_reply(entry: Entry) -> ComponentReply {
   ComponentReply { supplier, code, name, declaration }
 }
 
-fn list(caller: SignedIn<Text>, request: Request, paging: Paging) -> PageReply<ComponentReply> {
-  database.read(request, state => {
-    page = state.catalog.list(caller, paging)
-    PageReply { items: page.items.map(entry => component_reply(entry)), next: page.next }
-  })
+// Each handler leaves its reply to a function that privacy.stet proves, so put any new logic there.
+
+fn list(caller: SignedIn<Text>, request: Request, paging: Paging) -> Response {
+  database.read(request, state => list_reply(state.catalog, caller, paging))
 }
 
-fn show(caller: SignedIn<Text>, request: Request, supplier: Code, code: Code) -> ComponentReply {
-  database.read(request, state => {
-    component_reply(error.found(state.catalog.find(caller, ComponentId { supplier, code })))
-  })
+pub fn list_reply(catalog: Catalog, caller: SignedIn<Text>, paging: Paging) -> Response {
+  page = catalog.list(caller, paging)
+  items = page.items.map(entry => component_reply(entry))
+  http.json_of(200, PageReply { items, next: page.next })
+}
+
+fn show(caller: SignedIn<Text>, request: Request, supplier: Code, code: Code) -> Response {
+  id = ComponentId { supplier, code }
+  database.read(request, state => show_reply(state.catalog, caller, id))
+}
+
+pub fn show_reply(catalog: Catalog, caller: SignedIn<Text>, id: ComponentId) -> Response {
+  http.json_of(200, component_reply(error.found(catalog.find(caller, id))))
 }
 
 data NewComponent is Json { name: Title }
@@ -48,13 +57,25 @@ fn register(
   new: NewComponent,
 ) -> Response {
   id = ComponentId { supplier, code }
+  is_known = access.is_known_supplier(supplier)
   database.write(request, caller, (state, tx) => {
-    // Nobody could ever declare a component whose supplier's name was mistyped. This is inside the
-    // change so that an unknown supplier is refused at the same step as a competitor.
-    if not access.is_known_supplier(supplier) { fail error.not_found() }
-
-    is_new = state.catalog.register(tx, id, new.name)
-    entry = state.catalog.find(caller, id) else panic("a caller sees what it has just registered")
-    http.json_of(if is_new { 201 } else { 200 }, component_reply(entry))
+    register_reply(edit state.catalog, tx, caller, id, new.name, is_known)
   })
+}
+
+pub fn register_reply(
+  edit catalog: Catalog,
+  tx: Tx,
+  caller: SignedIn<Text>,
+  id: ComponentId,
+  name: Title,
+  is_known_supplier: Bool,
+) -> Response {
+  // Nobody could ever declare a component whose supplier's name was mistyped. This is inside the
+  // change so that an unknown supplier is refused at the same step as a competitor.
+  if not is_known_supplier { fail error.not_found() }
+
+  is_new = catalog.register(tx, id, name)
+  entry = catalog.find(caller, id) else panic("a caller sees what it has just registered")
+  http.json_of(if is_new { 201 } else { 200 }, component_reply(entry))
 }

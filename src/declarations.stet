@@ -1,8 +1,9 @@
 // The routes for a component's declarations.
 import json { Json }
 import server/http { Request, Response, SignedIn }
+import server/saved_state { Tx }
 import server/verbs { Verbs }
-import ./catalog { Revision }
+import ./catalog { Catalog, Revision }
 import ./materials { Material, Materials }
 import ./names { Code, ComponentId }
 import ./paging { PageReply, Paging }
@@ -25,6 +26,8 @@ pub fn revision_reply(revision: Revision) -> RevisionReply {
 
 data NewDeclaration is Json { materials: Materials }
 
+// Each handler leaves its reply to a function that privacy.stet proves, so put any new logic there.
+
 fn declare(
   caller: SignedIn<Text>,
   request: Request,
@@ -33,10 +36,21 @@ fn declare(
   new: NewDeclaration,
 ) -> Response {
   declared = materials.normalize(new.materials)
-  database.write(request, caller, (state, tx) => {
-    revision = state.catalog.declare(tx, ComponentId { supplier, code }, declared)
-    http.json_of(200, revision_reply(revision))
-  })
+  id = ComponentId { supplier, code }
+  database.write(
+    request,
+    caller,
+    (state, tx) => declare_reply(edit state.catalog, tx, id, declared),
+  )
+}
+
+pub fn declare_reply(
+  edit catalog: Catalog,
+  tx: Tx,
+  id: ComponentId,
+  declared: Materials,
+) -> Response {
+  http.json_of(200, revision_reply(catalog.declare(tx, id, declared)))
 }
 
 fn list_revisions(
@@ -45,9 +59,18 @@ fn list_revisions(
   supplier: Code,
   code: Code,
   paging: Paging,
-) -> PageReply<RevisionReply> {
-  database.read(request, state => {
-    page = state.catalog.revisions(caller, ComponentId { supplier, code }, paging)
-    PageReply { items: page.items.map(revision => revision_reply(revision)), next: page.next }
-  })
+) -> Response {
+  id = ComponentId { supplier, code }
+  database.read(request, state => revisions_reply(state.catalog, caller, id, paging))
+}
+
+pub fn revisions_reply(
+  catalog: Catalog,
+  caller: SignedIn<Text>,
+  id: ComponentId,
+  paging: Paging,
+) -> Response {
+  page = catalog.revisions(caller, id, paging)
+  items = page.items.map(revision => revision_reply(revision))
+  http.json_of(200, PageReply { items, next: page.next })
 }

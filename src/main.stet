@@ -10,10 +10,16 @@ import ./access
 import ./assemblies
 import ./components
 import ./declarations
+import ./privacy
 import ./reports
 import ./state { database }
 
 fn add_routes(edit router: http.Router<Text>) {
+  // A supplier can call only the routes that privacy.stet covers, and the health check.
+  claim before http.Router.adds(_, route, _) {
+    route.entry is :staff or privacy.covered_routes.has(route.text) or route.text == "GET /healthz"
+  }
+
   components.add_routes(edit router)
   declarations.add_routes(edit router)
   assemblies.add_routes(edit router)
