@@ -240,29 +240,42 @@ pub fn history_is_fixed(before: Catalog, after: Catalog) -> Bool {
   after.declarations.all_old_rows(before.declarations, _ => false)
 }
 
-// A quota is for one supplier, since a shared one would reveal how much the others have stored.
 pub fn check_quotas(before: Catalog, after: Catalog, edit tx: Tx) {
-  Catalog { components, declarations } = after
-
-  few_components = components.all_changes(before.components, ((supplier, _), _, _) => {
-    components.count_under(supplier) <= max_components_per_supplier
-  })
-
   tx.guard_rule(
     "a supplier's components are within its quota",
-    few_components,
+    components_fit_quota(before, after),
     message: "This supplier has too many components.",
   )
 
-  few_revisions = declarations.all_changes(before.declarations, ((supplier, _, _), _, _) => {
-    declarations.count_under(supplier) <= max_revisions_per_supplier
-  })
-
   tx.guard_rule(
     "a supplier's declarations are within its quota",
-    few_revisions,
+    revisions_fit_quota(before, after),
     message: "This supplier has too many revisions.",
   )
+}
+
+// A quota is for one supplier, since a shared one would reveal how much the others have stored. So
+// these two refuse a change only if its supplier's own rows are over the limit.
+fn components_fit_quota(before: Catalog, after: Catalog) -> Bool {
+  claim result or any key: (Text, Text) {
+    after.components.row(key) != before.components.row(key)
+      and after.components.count_in(:under(key.0)) > 10_000
+  }
+
+  after.components.all_changes(before.components, ((supplier, _), _, _) => {
+    after.components.count_under(supplier) <= max_components_per_supplier
+  })
+}
+
+fn revisions_fit_quota(before: Catalog, after: Catalog) -> Bool {
+  claim result or any key: (Text, Text, Int) {
+    after.declarations.row(key) != before.declarations.row(key)
+      and after.declarations.count_in(:under(key.0)) > 100_000
+  }
+
+  after.declarations.all_changes(before.declarations, ((supplier, _, _), _, _) => {
+    after.declarations.count_under(supplier) <= max_revisions_per_supplier
+  })
 }
 
 // Whether both have the same rows under this supplier's name. Their other rows may be anything.

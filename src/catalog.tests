@@ -45,3 +45,16 @@ test "each supplier has quotas of its own" {
   expect is_allowed("acme", it => for i in 2..=100_000 { add_declaration(edit it, i) })
   expect not is_allowed("acme", it => for i in 2..=100_001 { add_declaration(edit it, i) })
 }
+
+test "a competitor's full quotas don't count against a supplier" {
+  var before = Catalog()
+  for i in 0..10_000 { add_component(edit before, "acme", "{i}") }
+  for i in 1..=100_000 { add_declaration(edit before, i) }
+
+  var after = copy before, tx = saved_state.fake_tx("bolt", Moment.epoch(), access.supplier_role)
+  id = ComponentId { supplier: "bolt", code: "cap" }
+  _ = after.register(tx, id, "Cap")
+  _ = after.declare(tx, id, [Material { material: "pet", grams: 1, recycled_percent: 0 }])
+  saved_state.run_rules(State { catalog: before }, State { catalog: after }, edit tx)
+  expect tx.broken_rule is none
+}
