@@ -1,29 +1,38 @@
 // Compares the server with a plain model, which lists an assembly's pieces one by one. The model
 // calls none of the server's code.
+import decimal
 import server/scenarios { Reply, kill, start }
 import ./helpers { add_assembly, design, put_component, put_declaration, signed_in, with_server }
 
 type Slot = Int where 0 <= it < 4
 type Few = Int where 1 <= it <= 3
-type Stuff = pet | glass
-type Weight = Int where 1 <= it <= 50
-type Share = Int where 0 <= it <= 100
-type Thing = part(Slot) | pack(Slot)
+type Stuff = glass | paper | pet
+type Thing = part(Slot) | assembly(Slot)
 type Contents = List<(Thing, Few)> where 1 <= it.size <= 3
 
-data Layer { stuff: Stuff, grams: Weight, percent: Share }
-type Action = declare(Slot, Layer, Bool) | fill(Slot, Contents) | crash
+// These are every weight and share that NOTES.md allows, to the last place.
+type Micrograms = Int where 1 <= it <= 10_000_000_000_000
+type Millionths = Int where 0 <= it <= 1_000_000
+
+data Layer { stuff: Stuff, micrograms: Micrograms, share: Millionths }
+type Layers = List<Layer> where 1 <= it.size <= 3
+type Action = declare(Slot, Layers) | fill(Slot, Contents) | recreate(Slot) | crash
 type Actions = List<Action> where it.size <= 14
 
 const parts: List<Text> = ["acme/a", "acme/b", "bolt/a", "bolt/b"]
+const level_order: List<Text> = ["pack", "case", "pallet"]
 
-type Model { declared: Map<Int, List<Layer>> = Map(), packs: List<Contents> }
+type Model {
+  declared: Map<Int, List<Layer>> = Map(),
+  revisions: Map<Int, Int> = Map(),
+  contents: List<Contents>,
+}
 
 fn Model.pieces(self, thing: Thing) -> List<Int> {
   var pieces = List<Int>()
   match thing {
     :part(slot) => pieces.push(slot)
-    :pack(slot) => for (inner, quantity) in @packs[slot] {
+    :assembly(slot) => for (inner, quantity) in @contents[slot] {
       for _ in 0..quantity { pieces.append(@pieces(inner)) }
     }
   }
@@ -32,31 +41,46 @@ fn Model.pieces(self, thing: Thing) -> List<Int> {
 }
 
 fn Model.reaches(self, thing: Thing, target: Slot) -> Bool {
-  thing is :pack(slot)
-    and (slot == target or @packs[slot].any(((inner, _)) => @reaches(inner, target)))
+  thing is :assembly(slot)
+    and (slot == target or @contents[slot].any(((inner, _)) => @reaches(inner, target)))
 }
 
-type Hundredths = Decimal(2)
-
 fn expect_figures(reply: Reply, path: Str, layers: [Layer]) {
-  grams = layers.sum(layer => Int(layer.grams))
-  centigrams = layers.sum(layer => layer.grams * layer.percent)
-  expect reply.text_at("{path}.grams") == "{grams}"
-  expect Hundredths.read(reply.text_at("{path}.recycled_grams")) == Hundredths.units(centigrams)
-  if grams > 0 {
-    rounded = Hundredths.units((200 * centigrams + grams) / (2 * grams))
-    expect reply.text_at("{path}.recycled_percent") == "{rounded}"
+  var weight = i128(0), recycled = i128(0)  // in picograms
+  for layer in layers {
+    weight += i128(layer.micrograms) * 1_000_000
+    recycled += i128(layer.micrograms) * i128(layer.share)
+  }
+
+  expect reply.text_at("{path}.grams") == decimal.text(weight, 12).without_trailing_zeros()
+  expect reply.text_at("{path}.recycled_grams")
+    == decimal.text(recycled, 12).without_trailing_zeros()
+  if weight > 0 {
+    rounded = (20_000 * recycled + weight) / (2 * weight)
+    expect reply.text_at("{path}.recycled_percent") == decimal.text(rounded, 2)
+  } else {
+    expect reply.json_at("{path}.recycled_percent") == "null"
+  }
+}
+
+fn expect_uses(reply: Reply, path: Str, model: Model, pieces: [Int]) {
+  used = Set.of(pieces).keys().sorted()
+  expect reply.int_at("{path}.size") == used.size
+  for at, part in used {
+    use = "{path}.{at}"
+    expect reply.text_at("{use}.supplier") + "/" + reply.text_at("{use}.code") == parts[part]
+    expect reply.text_at("{use}.count") == "{pieces.count(piece => piece == part)}"
+    expect reply.json_at("{use}.revision")
+      == (model.revisions.get(part).map(n => "{n}") else "null")
   }
 }
 
 fn expect_report(reply: Reply, model: Model, slot: Slot) {
-  pieces = model.pieces(:pack(slot))
-  missing = Set.of(pieces.filter(piece => not model.declared.has(piece))).keys().sorted()
+  pieces = model.pieces(:assembly(slot))
+  missing = pieces.filter(piece => not model.declared.has(piece))
   expect reply.json_at("complete") == "{missing.is_empty()}"
-  expect reply.int_at("missing.size") == missing.size
-  for at, part in missing {
-    expect reply.text_at("missing.{at}.count") == "{pieces.count(piece => piece == part)}"
-  }
+  expect_uses(reply, "missing", model, missing)
+  expect_uses(reply, "components", model, pieces)
 
   (shown, absent) = if missing.is_empty() {
     ("total", "declared_so_far")
@@ -68,7 +92,7 @@ fn expect_report(reply: Reply, model: Model, slot: Slot) {
   layers = pieces.flat_map(piece => model.declared.get(piece) else [])
   expect_figures(reply, shown, layers)
 
-  present = [Stuff.glass, :pet].filter(stuff => layers.any(layer => layer.stuff == stuff))
+  present = Stuff.all.filter(stuff => layers.any(layer => layer.stuff == stuff))
   expect reply.int_at("{shown}.materials.size") == present.size
   for at, stuff in present {
     expect reply.text_at("{shown}.materials.{at}.material") == stuff.name
@@ -76,52 +100,73 @@ fn expect_report(reply: Reply, model: Model, slot: Slot) {
   }
 }
 
-test "totals agree with counting every piece" (actions: Actions) with scenarios {
-  with_server(() => {
-    dana = signed_in("dana")
-    for part in parts { _ = put_component(dana, part) }
-    ids = parts.map(part => add_assembly(dana, "pack", [(part, 1)]))
-    var model = Model {
-      packs: [[(:part(0), 1)], [(:part(1), 1)], [(:part(2), 1)], [(:part(3), 1)]],
-    }
-
-    for action in actions {
-      match action {
-        :declare(slot, layer, has_both) => {
-          var layers: List<Layer> = [layer]
-          if has_both {
-            layers.push(Layer {
-              stuff: if layer.stuff is :pet { :glass } else { :pet },
-              grams: 7,
-              percent: 13,
-            })
-          }
-
-          rows = layers.map(it => "{it.stuff.name} {it.grams} {it.percent}")
-          supplier = signed_in(parts[slot].cut('/').0)
-          expect put_declaration(supplier, parts[slot], rows.map(row => row[..])).status() == 200
-          model.declared[slot] = layers
-        }
-        :fill(slot, contents) => {
-          lines = contents.map(((thing, quantity)) => match thing {
-            :part(at) => (copy parts[at], Int(quantity))
-            :pack(at) => (copy ids[at], Int(quantity))
-          })
-
-          is_cycle = contents.any(((thing, _)) => model.reaches(thing, slot))
-          status = dana.put("/assemblies/{ids[slot]}", design("pack", lines)).status()
-          expect status == if is_cycle { 409 } else { 200 }
-          if not is_cycle { model.packs[slot] = contents }
-        }
-        :crash => {
-          kill()
-          start([])
-        }
-      }
-
-      for slot in 0..4 {
-        expect_report(dana.get("/assemblies/{ids[slot]}/totals"), model, slot)
-      }
-    }
+fn declare(edit model: Model, slot: Slot, drawn: Layers) {
+  var layers = drawn.sorted_by(layer => Int(layer.stuff))
+  layers.dedup_by(layer => Int(layer.stuff))
+  rows = layers.map(it => {
+    "{it.stuff.name} {decimal.text(it.micrograms, 6)} {decimal.text(it.share, 4)}"
   })
+
+  if model.declared.get(slot) != layers { model.revisions.increment(slot) }
+  model.declared[slot] = layers
+  supplier = signed_in(parts[slot].cut('/').0)
+  reply = put_declaration(supplier, parts[slot], rows.map(row => row[..]))
+  expect reply.status() == 200 and reply.int_at("revision") == model.revisions.get(slot)
+}
+
+// There are four assemblies, which have these levels.
+fn expect_agreement(levels: [Str], actions: [Action]) {
+  dana = signed_in("dana")
+  for part in parts { _ = put_component(dana, part) }
+  var ids = List.filled_by(4, slot => add_assembly(dana, levels[slot], [(parts[slot], 1)]))
+  var model = Model {
+    contents: [[(:part(0), 1)], [(:part(1), 1)], [(:part(2), 1)], [(:part(3), 1)]],
+  }
+
+  for action in actions {
+    match action {
+      :declare(slot, layers) => declare(edit model, slot, layers)
+      :fill(slot, contents) => {
+        lines = contents.map(((thing, quantity)) => match thing {
+          :part(at) => (copy parts[at], Int(quantity))
+          :assembly(at) => (copy ids[at], Int(quantity))
+        })
+
+        is_too_high = contents.any(
+          ((thing, _)) => thing is :assembly(at) and rank(levels[at]) > rank(levels[slot])
+        )
+        is_cycle = contents.any(((thing, _)) => model.reaches(thing, slot))
+        status = dana.put("/assemblies/{ids[slot]}", design(levels[slot], lines)).status()
+        expect status == if is_too_high { 422 } else if is_cycle { 409 } else { 200 }
+        if status == 200 { model.contents[slot] = contents }
+      }
+      :recreate(slot) => {
+        is_held = model.contents.any(lines => lines.any(((thing, _)) => thing == :assembly(slot)))
+        expect dana.delete("/assemblies/{ids[slot]}").status() == if is_held { 409 } else { 204 }
+        if not is_held {
+          ids[slot] = add_assembly(dana, levels[slot], [(parts[slot], 1)])
+          model.contents[slot] = [(:part(slot), 1)]
+        }
+      }
+      :crash => {
+        kill()
+        start([])
+      }
+    }
+
+    for slot in 0..4 {
+      expect_report(dana.get("/assemblies/{ids[slot]}/totals"), model, slot)
+    }
+  }
+}
+
+fn rank(level: Str) -> Int { level_order.find(level) else panic("it's a level") }
+
+test "totals agree with counting every piece, in packs of packs" (actions: Actions) with scenarios {
+  with_server(() => expect_agreement(["pack", "pack", "pack", "pack"], actions))
+}
+
+test "totals agree with counting every piece, in cases and pallets" (actions: Actions)
+    with scenarios {
+  with_server(() => expect_agreement(["pack", "case", "case", "pallet"], actions))
 }
