@@ -15,11 +15,24 @@ pub type Materials = List<Material> where 1 <= it.size <= 50, "must list 1 to 50
 
 const max_name_bytes = 100
 
+spec fn respelled(each: Material) -> Material {
+  Material {
+    material: unicode.name_key(each.material),
+    grams: each.grams,
+    recycled_percent: each.recycled_percent,
+  }
+}
+
 // Returns the materials as they're stored: sorted by name, and with each name in one spelling, so
 // that one supplier's "PET" and another's "pet" are totaled together.
 pub fn normalize(sent: Materials) -> Materials {
+  // Only the names' spelling and the order change. No figure is dropped, repeated or altered.
+  claim if succeeds { is_permutation(result, sent.map(each => respelled(each))) }
+
   var materials = List<Material>()
   for at, each in sent {
+    invariant materials == sent[..at].map(earlier => respelled(earlier))
+
     name = unicode.name_key(each.material)
     if not (1 <= name.size <= max_name_bytes) {
       fail error.with_field(error.bad_request("must be 1 to 100 bytes"), "materials[{at}].material")
