@@ -201,7 +201,6 @@ pub fn bill_of(state: State, designer: Designer, root: Str) -> Bill {
         spec below = steps
         steps.push(:close(id, assembly))
         for done, line in assembly.assemblies {
-          invariant (below + [:close(id, assembly)]).is_prefix_of(steps)
           invariant every at in below.size + 1..steps.size {
             steps[at] is :open(inner) and assembly.holds(inner)
           }

@@ -97,12 +97,10 @@ fn split_digits(number: Integer, places: u8) -> (Text, Text) {
   digits = number.decimal().pad_start(Int(places) + 1, '0')
   prove if number.value() >= 0 { value_of_digits(digits, 10) == number.value() } by {
     plain = decimal(number.value())
-    decimal_back(number.value())
     leading_zeros_add_nothing(places + 1 - plain.char_count(), plain)
   }
 
   point = digits.size - places
-  prove digits[..point] + digits[point..] == digits
   (digits[..point], digits[point..])
 }
 

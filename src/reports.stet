@@ -123,11 +123,6 @@ fn material_figures(tally: Tally) -> List<MaterialFigures> {
     MaterialFigures { material, figures: Flat(figures_of(mass)) }
   })
 
-  prove every i, entry in tally.by_material.entry_list() {
-    materials[i].material == entry.key and materials[i].figures.value == figures_of(entry.value)
-  }
-
-  prove materials.all_distinct(each => each.material)
   prove every name: Text {
     if tally.by_material.has(name) {
       any each in materials { each.material == name }
@@ -246,12 +241,8 @@ proof fn missing_are_the_undeclared(report: Report, bill: Bill, state: State, id
   claim report.complete == report.missing.is_empty()
 
   if report.complete { bills.has_no_stray_gap(bill, state, id) }
-  prove if report.complete {
-    every use in report.components { use.revision is not none }
-  }
 
   prove if report.missing.is_empty() { report.complete } by {
-    prove every use in report.components { use.revision is not none }
     meaning.gap_is_a_component(bill.parts, bill.parts.size - 1)
   }
 }

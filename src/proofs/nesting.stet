@@ -19,9 +19,6 @@ pub proof fn holder_is_outside(designs: Designs, outer: Str, held: Str, inner: S
 proof fn reached_is_inside(designs: Designs, outer: Str, inner: Str, levels: Int) {
   require designs.reaches(outer, inner, levels)
   claim designs.is_inside(inner, outer)
-
-  depth = Depth { levels }
-  prove designs.reaches(outer, inner, depth.levels)
 }
 
 spec fn Designs.has_holders_in(self, inner: Str, ids: Set<Text>) -> Bool {
@@ -99,7 +96,6 @@ proof fn new_way_passes_through_edit(
     or ((outer == edited or after.is_inside(edited, outer)) and after.is_inside(inner, edited))
   decreases levels
 
-  reached_is_inside(after, outer, inner, levels)
   next = first_step(after, outer, inner, levels)
   if next != inner {
     new_way_passes_through_edit(before, after, edited, next, inner, levels - 1)
@@ -162,7 +158,6 @@ pub proof fn held_are_inside(designs: Designs, id: Str) {
       }
     }
   } by {
-    holder_is_outside(designs, id, inner, inner)
     inside_is_transitive(designs, outer, id, inner)
   }
 }
