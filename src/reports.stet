@@ -1,4 +1,6 @@
 // The route for an assembly's totals.
+part proofs/missing
+
 import error
 import format { Flat }
 import json { Json }
@@ -218,33 +220,6 @@ fn reply_for(state: State, designer: Designer, id: Str) -> ReportReply {
   report = report_on(bill)
   proof missing_are_the_undeclared(report, bill, state, id)
   ReportReply { id, name: assembly.name, level: assembly.level, report: Flat(report) }
-}
-
-proof fn missing_are_the_undeclared(report: Report, bill: Bill, state: State, id: Str) {
-  require bills.is_bill_for(bill.parts, state, id), report.is_of(bill.parts)
-  claim every use in report.missing {
-    state.designs.uses_component(id, use.supplier, use.code)
-      and not state.catalog.is_declared(use.supplier, use.code)
-  }
-
-  claim every supplier: Text {
-    every code: Text {
-      if state.designs.uses_component(id, supplier, code)
-          and not state.catalog.is_declared(supplier, code) {
-        any use in report.missing { use.supplier == supplier and use.code == code }
-      }
-    }
-  } by {
-    bills.has_every_component(bill.parts, state, id, supplier, code)
-  }
-
-  claim report.complete == report.missing.is_empty()
-
-  if report.complete { bills.has_no_stray_gap(bill, state, id) }
-
-  prove if report.missing.is_empty() { report.complete } by {
-    meaning.gap_is_a_component(bill.parts, bill.parts.size - 1)
-  }
 }
 
 // One read sees the data at one moment, so a total never mixes a design with part of a later edit.
