@@ -1,5 +1,5 @@
-import server/scenarios { anonymous, kill, start }
-import ./helpers { put_component, signed_in, with_server }
+import server/scenarios { TestClient, anonymous, kill, start }
+import ./helpers { put_component, put_declaration, signed_in, with_server }
 
 with scenarios
 
@@ -81,4 +81,27 @@ test "a reused idempotency key doesn't reveal who else is a supplier" {
     (known, unknown) = (put_component(bolt, "acme/jar"), put_component(bolt, "nobody/jar"))
     expect known.status() == unknown.status() and known.body == unknown.body
   })
+}
+
+test "a list's pages have each row once, in order" {
+  with_server(() => {
+    acme = signed_in("acme")
+    for id in ["acme/c", "acme2/a", "acme/a", "acme/b"] { _ = put_component(signed_in("dana"), id) }
+    for grams in 1..=3 { _ = put_declaration(acme, "acme/a", ["pet {grams} 0"]) }
+
+    expect paged(acme, "/components", "code") == `"a" "b" "c"`
+    expect paged(signed_in("dana"), "/components", "code") == `"a" "b" "c" "a"`
+    expect paged(acme, "/components/acme/a/revisions", "revision") == "3 2 1"
+  })
+}
+
+// Follows a list to its end, two items at a time, and returns one field of each.
+fn paged(client: TestClient, path: Str, field: Str) -> Text {
+  var found = List<Text>(), cursor = ""
+  loop {
+    page = client.get("{path}?limit=2&from={cursor}")
+    for at in 0..page.int_at("items.size") { found.push(page.json_at("items.{at}.{field}")) }
+    if page.json_at("next") == "null" { return found.join(" ") }
+    cursor = page.text_at("next")
+  }
 }
