@@ -170,3 +170,26 @@ test "totals agree with counting every piece, in cases and pallets" (actions: Ac
     with scenarios {
   with_server(() => expect_agreement(["pack", "case", "case", "pallet"], actions))
 }
+
+// Drawn actions seldom fill every level, or give each of its components a declaration.
+test "totals agree with counting every piece, on a full pallet" with scenarios {
+  least = Layer { stuff: :paper, micrograms: 1, share: 1 }
+  most = Layer { stuff: :pet, micrograms: 10_000_000_000_000, share: 999_999 }
+  half = Layer { stuff: :glass, micrograms: 20_500_001, share: 1250 }  // 0.125%
+  actions: Actions = [
+    :fill(0, [(:part(0), 3), (:part(1), 2)]),
+    :fill(1, [(:assembly(0), 3), (:part(2), 1)]),
+    :fill(2, [(:assembly(1), 2), (:assembly(0), 1)]),
+    :fill(3, [(:assembly(2), 3), (:assembly(0), 2), (:part(3), 1)]),
+    :declare(0, [least, most]),
+    :declare(1, [half]),
+    :declare(2, [most]),
+    :crash,
+    :declare(3, [least]),
+    :declare(0, [half, least]),
+    :recreate(2),
+    :recreate(3),
+  ]
+
+  with_server(() => expect_agreement(["pack", "case", "case", "pallet"], actions))
+}
