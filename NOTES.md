@@ -36,6 +36,8 @@
 - A level needn't add packaging of its own, and can skip one, as when a pallet holds packs.
 - Any designer can edit any assembly, and the last edit wins. Its level can't change, and it can't
   be deleted while another holds it.
+- However many higher levels use an assembly, it can be edited. But if it's inside millions of lines
+  of its own level, as in packs of packs, an edit may run out of time and get 422 `over_cpu`.
 - If nothing in an assembly is declared, its `declared_so_far` has a null `recycled_percent`.
 - A total that needs over 1 GiB of memory, or more time than a request has, is refused, and never
   approximated. 10,000 levels fit, and so do 500,000 different materials.

@@ -43,16 +43,16 @@ pub spec fn Assembly.holds(self, inner: Str) -> Bool {
   any line in @assemblies { line.id == inner }
 }
 
-// Finds an assembly by the id of any that it holds directly.
-pub data Holders { of: store.Index<Text> }
+// Finds an assembly by the id of any that it holds directly, and the rank of its own level.
+pub data Holders { of: store.Index<(Text, Int)> }
 
 pub Holders is store.Indexes<Text, Assembly> {
   fn add_keys(edit self, _id: Text, assembly: Assembly) {
-    claim every inner: Text {
-      @of.has(inner) == (old @of.has(inner) or assembly.holds(inner))
+    claim every key: (Text, Int) {
+      @of.has(key) == (old @of.has(key) or (assembly.holds(key.0) and key.1 == assembly.level.rank))
     }
 
-    for line in assembly.assemblies { @of.add(line.id) }
+    for line in assembly.assemblies { @of.add((line.id, assembly.level.rank)) }
   }
 }
 
@@ -155,7 +155,7 @@ pub fn Designs.add(edit self, tx: Tx, catalog: Catalog, id: Str, assembly: Assem
   @check_lines(tx, catalog, assembly)
   @assemblies.insert(id, assembly)
   proof if (old self).make_sense(catalog) {
-    search_misses_nothing(self, id, Set<Text>())
+    search_misses_nothing(self, id, assembly.level, Set<Text>())
     new_cycle_passes_through_edit(old self, self, id)
   }
 }
@@ -183,7 +183,7 @@ pub fn Designs.replace(edit self, tx: Tx, catalog: Catalog, id: Str, assembly: A
     fail error.conflict("the assembly would hold itself", code: "holds_itself")
   }
 
-  proof new_cycle_passes_through_edit(old self, self, id)
+  proof if (old self).make_sense(catalog) { new_cycle_passes_through_edit(old self, self, id) }
 }
 
 pub fn Designs.remove(edit self, id: Str) {
@@ -206,28 +206,31 @@ pub fn Designs.remove(edit self, id: Str) {
 fn Designs.is_held(self, id: Str) -> Bool {
   claim result == any outer: Text { @holds(outer, id) }
 
-  @assemblies.count_by(it => it.of, id) > 0
+  Level.all.any(level => @assemblies.count_by(it => it.of, (id, level.rank)) > 0)
 }
 
-// This searches outward, so it costs nothing for a new assembly, however much that holds.
+// This searches outward, so it costs nothing for a new assembly, however much that holds. Nothing
+// holds a higher level, so a cycle stays on one, and a pack's cases and pallets can be left out.
 fn Designs.is_inside_itself(self, id: Str) -> Bool {
-  claim result == @is_inside(id, id)
+  claim if result { @is_inside(id, id) }
+  claim if @levels_descend() { result == @is_inside(id, id) }
 
+  level = @assemblies.get(id)?.level else return false
   var seen = Set<Text>(), waiting: List<Text> = [id]
   while waiting.pop() is some(inner) {
     invariant not seen.has(id)
     invariant every each in waiting { each == id or @is_inside(id, each) }
     invariant every each: Text {
-      if each == id or seen.has(each) { waiting.has(each) or @has_holders_in(each, seen) }
+      if each == id or seen.has(each) { waiting.has(each) or @has_holders_in(each, level, seen) }
     }
 
-    holders = @holders_of(inner)
+    holders = @holders_of(inner, level)
     for at, holder in holders {
       invariant not seen.has(id)
       invariant every i in 0..at { seen.has(holders[i]) }
       invariant every each: Text {
         if each != inner and (each == id or seen.has(each)) {
-          waiting.has(each) or @has_holders_in(each, seen)
+          waiting.has(each) or @has_holders_in(each, level, seen)
         }
       }
 
@@ -237,14 +240,16 @@ fn Designs.is_inside_itself(self, id: Str) -> Bool {
     }
   }
 
-  proof search_misses_nothing(self, id, seen)
+  proof if @levels_descend() { search_misses_nothing(self, id, level, seen) }
   false
 }
 
-fn Designs.holders_of(self, id: Str) -> List<Text> {
-  claim every outer: Text { result.has(outer) == @holds(outer, id) }
+fn Designs.holders_of(self, id: Str, level: Level) -> List<Text> {
+  claim every outer: Text {
+    result.has(outer) == (@holds(outer, id) and @row(outer)?.level == level)
+  }
 
-  @assemblies.all_with_key(it => it.of, id).keys()
+  @assemblies.all_with_key(it => it.of, (id, level.rank)).keys()
 }
 
 pub fn check_rules(before: Designs, after: Designs, catalog: Catalog, edit tx: Tx) {

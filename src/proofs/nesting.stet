@@ -21,45 +21,61 @@ proof fn reached_is_inside(designs: Designs, outer: Str, inner: Str, levels: Int
   claim designs.is_inside(inner, outer)
 }
 
-spec fn Designs.has_holders_in(self, inner: Str, ids: Set<Text>) -> Bool {
+spec fn Designs.rank_of(self, id: Str) -> Int { @row(id)?.level.rank else 0 }
+
+spec fn Designs.levels_descend(self) -> Bool {
   every outer: Text {
-    if @holds(outer, inner) { ids.has(outer) }
+    every inner: Text {
+      if @holds(outer, inner) { @rank_of(inner) <= @rank_of(outer) }
+    }
   }
 }
 
-// If a set has the holders of `id` and of all its own members, it has all that `id` is inside.
-proof fn search_misses_nothing(designs: Designs, id: Str, seen: Set<Text>) {
-  require designs.has_holders_in(id, seen)
+spec fn Designs.has_holders_in(self, inner: Str, level: Level, ids: Set<Text>) -> Bool {
+  every outer: Text {
+    if @holds(outer, inner) and @row(outer)?.level == level { ids.has(outer) }
+  }
+}
+
+// If a set has the holders on this level of `id` and of all its own members, it has all on that
+// level that `id` is inside.
+proof fn search_misses_nothing(designs: Designs, id: Str, level: Level, seen: Set<Text>) {
+  require designs.levels_descend(), designs.row(id)?.level == level
+  require designs.has_holders_in(id, level, seen)
   require every each: Text {
-    if seen.has(each) { designs.has_holders_in(each, seen) }
+    if seen.has(each) { designs.has_holders_in(each, level, seen) }
   }
 
-  claim every outer: Text {
-    if designs.is_inside(id, outer) { seen.has(outer) }
-  }
+  claim if designs.is_inside(id, id) { seen.has(id) }
 
   prove every depth: Depth {
-    every outer: Text {
-      if designs.reaches(outer, id, depth.levels) { seen.has(outer) }
-    }
+    if designs.reaches(id, id, depth.levels) { seen.has(id) }
   } by {
-    search_reaches(designs, id, seen, depth.levels)
+    search_reaches(designs, id, level, seen, id, depth.levels)
   }
 }
 
-proof fn search_reaches(designs: Designs, id: Str, seen: Set<Text>, levels: Int) {
-  require designs.has_holders_in(id, seen)
+proof fn search_reaches(
+  designs: Designs,
+  id: Str,
+  level: Level,
+  seen: Set<Text>,
+  outer: Str,
+  levels: Int,
+) {
+  require designs.levels_descend(), designs.row(id)?.level == level
+  require designs.has_holders_in(id, level, seen)
   require every each: Text {
-    if seen.has(each) { designs.has_holders_in(each, seen) }
+    if seen.has(each) { designs.has_holders_in(each, level, seen) }
   }
 
-  claim every outer: Text {
-    if designs.reaches(outer, id, levels) { seen.has(outer) }
-  }
-
+  require designs.reaches(outer, id, levels)
+  claim designs.rank_of(outer) > level.rank
+    or (designs.rank_of(outer) == level.rank and seen.has(outer))
   decreases levels
 
-  if levels > 0 { search_reaches(designs, id, seen, levels - 1) }
+  next = first_step(designs, outer, id, levels)
+  if next != id { search_reaches(designs, id, level, seen, next, levels - 1) }
 }
 
 // Editing one assembly can only make a cycle that has that assembly in it.
