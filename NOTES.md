@@ -31,6 +31,8 @@
   to four. A figure with more places is refused, and never rounded.
 - Declaring the current figures again makes no new revision. A declaration can't be withdrawn.
 - Each supplier may have 10,000 components and 100,000 revisions. More gets 409.
+- A write that repeats its `Idempotency-Key` within a day isn't done again, and gets the first reply.
+  If that was a component's or a declaration's of over 2,000 bytes, it gets 409 `already_done`.
 - An assembly has at least one line, and at most 200 of components and 200 of assemblies. A quantity
   is a whole number from 1 to 1,000,000,000. Lines for the same thing add up.
 - A level needn't add packaging of its own, and can skip one, as when a pallet holds packs.

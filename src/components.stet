@@ -9,7 +9,7 @@ import ./names { Code, ComponentId, Title }
 import ./catalog { Catalog, Entry }
 import ./paging { PageReply, Paging }
 import ./declarations { RevisionReply }
-import ./state { database }
+import ./state { database, write_as }
 
 pub fn add_routes(edit router: http.Router<Text>) {
   router.read("GET /components", list)
@@ -58,7 +58,7 @@ fn register(
 ) -> Response {
   id = ComponentId { supplier, code }
   is_known = access.is_known_supplier(supplier)
-  database.write(request, caller, (state, tx) => {
+  write_as(request, caller, (state, tx) => {
     register_reply(edit state.catalog, tx, caller, id, new.name, is_known)
   })
 }

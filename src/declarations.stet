@@ -7,7 +7,7 @@ import ./catalog { Catalog, Revision }
 import ./materials { Material, Materials }
 import ./names { Code, ComponentId }
 import ./paging { PageReply, Paging }
-import ./state { database }
+import ./state { database, write_as }
 
 pub fn add_routes(edit router: http.Router<Text>) {
   router.write("PUT /components/:supplier/:code/declaration", declare)
@@ -37,11 +37,7 @@ fn declare(
 ) -> Response {
   declared = materials.normalize(new.materials)
   id = ComponentId { supplier, code }
-  database.write(
-    request,
-    caller,
-    (state, tx) => declare_reply(edit state.catalog, tx, id, declared),
-  )
+  write_as(request, caller, (state, tx) => declare_reply(edit state.catalog, tx, id, declared))
 }
 
 pub fn declare_reply(

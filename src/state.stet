@@ -1,5 +1,6 @@
 // The stored data. Each change is checked against the rules, and synced to disk, before its
 // response is sent.
+import server/http { Request, Response, SignedIn }
 import server/saved_state { Tx }
 import server/store
 import ./catalog { Catalog }
@@ -9,6 +10,23 @@ pub type State { pub catalog: Catalog = Catalog(), pub designs: Designs = Design
 pub State is store.Tables
 
 pub const database = saved_state.Database<State>.new()
+
+const max_kept_reply_bytes = 2000
+
+// Makes the write of a route that suppliers can call. The store keeps a reply for a day, in case
+// its request is repeated, and no quota counts that. So a long one isn't kept, and its repeat
+// gets 409.
+pub inline fn write_as(
+  request: Request,
+  caller: SignedIn<Text>,
+  change: saved_state.Edit<State, Response>,
+) -> Response {
+  database.write(request, caller, (state, tx) => {
+    reply = change(edit state, edit tx)
+    if (reply.bytes()?.size else 0) > max_kept_reply_bytes { tx.mark_response_secret() }
+    reply
+  })
+}
 
 pub spec fn State.makes_sense(self) -> Bool { @designs.make_sense(@catalog) }
 
