@@ -69,3 +69,15 @@ test "a total is withheld until everything inside is declared, and then follows 
     expect figures_at(totals_of(case), "total") == "350 290 82.86"
   })
 }
+
+test "names that look the same are one material, and a name that shows nothing is refused" {
+  with_server(() => {
+    declare("acme/bottle", ["PET 20 100"])
+    declare("bolt/cap", ["\u{feff}PET 2 0"])  // A spreadsheet's export begins with this mark.
+    pack = add_assembly(signed_in("dana"), "pack", [("acme/bottle", 1), ("bolt/cap", 1)])
+    expect totals_of(pack).text_at("total.materials.0.material") == "pet"
+    expect figures_at(totals_of(pack), "total.materials.0") == "22 20 90.91"
+
+    expect put_declaration(signed_in("bolt"), "bolt/cap", ["\u{200b} 2 0"]).status() == 400
+  })
+}
