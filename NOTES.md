@@ -25,8 +25,10 @@
 - A component has to be registered before it's declared or used, under a supplier who has a token.
   It's never deleted, and stays in designs if that supplier's token is revoked.
 - Designers see every supplier's declarations, but can't make one.
-- A declaration has 1 to 50 materials, each listed once. A material's name is free text of up to 100
-  bytes, kept trimmed and in lower case, so "PET" and "pet" are one material. Synonyms aren't merged.
+- A declaration has 1 to 50 materials, each listed once. A material's name is free text. It's
+  kept with its case folded, single spaces between its words, and no invisible or control characters,
+  and then has to be 1 to 100 bytes. So "PET" is "pet", and "Weißblech" is "weissblech". Synonyms
+  aren't merged, and nor are look-alike letters from different alphabets.
 - A material weighs over 0 and up to 10,000,000 g, to six places, and its recycled percentage has up
   to four. A figure with more places is refused, and never rounded.
 - Declaring the current figures again makes no new revision. A declaration can't be withdrawn.

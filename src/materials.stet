@@ -15,9 +15,20 @@ pub type Materials = List<Material> where 1 <= it.size <= 50, "must list 1 to 50
 
 const max_name_bytes = 100
 
+// Folds the name's case, drops what can't be seen, and leaves one plain space between its words.
+fn spelling_of(name: Str) -> Text {
+  var seen = ""
+  for c in name.chars {
+    is_unseen = unicode.is_default_ignorable(c) or c.is_unsafe_to_print()
+    if c.is_space() or not is_unseen { seen.push_char(c) }
+  }
+
+  unicode.name_key(unicode.words(seen).join(" "))
+}
+
 spec fn respelled(each: Material) -> Material {
   Material {
-    material: unicode.name_key(each.material),
+    material: spelling_of(each.material),
     grams: each.grams,
     recycled_percent: each.recycled_percent,
   }
@@ -33,7 +44,7 @@ pub fn normalize(sent: Materials) -> Materials {
   for at, each in sent {
     invariant materials == sent[..at].map(earlier => respelled(earlier))
 
-    name = unicode.name_key(each.material)
+    name = spelling_of(each.material)
     if not (1 <= name.size <= max_name_bytes) {
       fail error.with_field(error.bad_request("must be 1 to 100 bytes"), "materials[{at}].material")
     }
