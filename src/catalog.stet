@@ -187,6 +187,9 @@ pub fn Catalog.register(edit self, tx: Tx, id: ComponentId, name: Title) -> Bool
     succeeds and @components.row((id.supplier, id.code))?.name == name
   }
 
+  claim @components.differs_only_at(old @components, (id.supplier, id.code))
+  claim identical(@declarations, old @declarations)
+
   if not access.may_change(tx, id.supplier) { fail error.not_found() }
 
   is_new = not @components.has(id.key())
@@ -201,7 +204,12 @@ pub fn Catalog.declare(edit self, tx: Tx, id: ComponentId, materials: Materials)
     result.declaration.materials == materials and @is_latest(id.supplier, id.code, result)
   }
 
-  // A supplier can always declare a component of its own.
+  claim identical(@components, old @components)
+  claim if succeeds {
+    @declarations.differs_only_at(old @declarations, (id.supplier, id.code, result.number))
+  }
+
+  // Only its quota, which the rules check afterward, stops a supplier declaring its own component.
   claim if tx.role == access.supplier_role and tx.user_id == id.supplier {
     succeeds == @is_registered(id.supplier, id.code)
   }

@@ -191,6 +191,10 @@ pub fn Designs.remove(edit self, id: Str) {
     if succeeds and (old self).make_sense(catalog) { @make_sense(catalog) }
   }
 
+  claim if succeeds {
+    @row(id) is none and @assemblies.differs_only_at(old @assemblies, id)
+  }
+
   claim succeeds
     == ((old self).row(id) is not none and not any outer: Text { (old self).holds(outer, id) })
 

@@ -27,6 +27,13 @@ pub spec fn in_material(material: Material, measure: Measure) -> Int {
   }
 }
 
+// This fixes the units, which the code and `in_material` both take from a Material's types.
+pub proof fn a_gram_is_a_trillion_picograms() {
+  spec half_recycled = Material { material: "pet", grams: 1, recycled_percent: 50 }
+  claim in_material(half_recycled, :weight(none)) == 1_000_000_000_000
+  claim in_material(half_recycled, :recycled(none)) == 500_000_000_000
+}
+
 pub spec fn in_component(entry: Entry, measure: Measure) -> Int {
   if measure is :pieces_of(supplier, code) {
     return if entry.supplier == supplier and entry.code == code { 1 } else { 0 }
