@@ -37,13 +37,13 @@ spec fn is_competitor(id: Str, role: Int, supplier: Str) -> Bool {
   role == access.supplier_role and id != supplier
 }
 
-spec fn Catalog.has_revision(self, supplier: Str, code: Str, revision: Revision) -> Bool {
+pub spec fn Catalog.has_revision(self, supplier: Str, code: Str, revision: Revision) -> Bool {
   @declarations.row((supplier, code, revision.number)) == revision.declaration
 }
 
 // Whether this is the component's stored revision with the highest number, or with none, whether it
 // has no revision at all.
-spec fn Catalog.is_latest(self, supplier: Str, code: Str, current: Revision?) -> Bool {
+pub spec fn Catalog.is_latest(self, supplier: Str, code: Str, current: Revision?) -> Bool {
   (if current is some(revision) { @has_revision(supplier, code, revision) }) and every number: Int {
     if @declarations.row((supplier, code, number)) is not none {
       current is some(revision) and number <= revision.number

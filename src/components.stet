@@ -20,6 +20,18 @@ pub fn add_routes(edit router: http.Router<Text>) {
 data ComponentReply { supplier: Text, code: Text, name: Text, declaration: RevisionReply? }
 ComponentReply is Json { writes_null = true }
 
+// Whether this shows a registered component, with its name and its latest declaration.
+spec fn ComponentReply.is_from(self, catalog: Catalog) -> Bool {
+  any entry: Entry {
+    catalog.has_entry(entry)
+      and (@supplier, @code, @name) == (entry.supplier, entry.code, entry.name)
+      and match @declaration {
+        some(shown) => entry.current is some(revision) and shown.shows(revision)
+        none => entry.current is none
+      }
+  }
+}
+
 fn component_reply(entry: Entry) -> ComponentReply {
   Entry { supplier, code, name, current } = entry
   declaration = current.map(revision => declarations.revision_reply(revision))
@@ -33,6 +45,10 @@ fn list(caller: SignedIn<Text>, request: Request, paging: Paging) -> Response {
 }
 
 pub fn list_reply(catalog: Catalog, caller: SignedIn<Text>, paging: Paging) -> Response {
+  claim before http.json_of<PageReply<ComponentReply>>(_, sent) {
+    every shown in sent.items { shown.is_from(catalog) }
+  }
+
   page = catalog.list(caller, paging)
   items = page.items.map(entry => component_reply(entry))
   http.json_of(200, PageReply { items, next: page.next })
@@ -44,6 +60,10 @@ fn show(caller: SignedIn<Text>, request: Request, supplier: Code, code: Code) ->
 }
 
 pub fn show_reply(catalog: Catalog, caller: SignedIn<Text>, id: ComponentId) -> Response {
+  claim before http.json_of<ComponentReply>(_, shown) {
+    shown.supplier == id.supplier and shown.code == id.code and shown.is_from(catalog)
+  }
+
   http.json_of(200, component_reply(error.found(catalog.find(caller, id))))
 }
 
@@ -71,6 +91,12 @@ pub fn register_reply(
   name: Title,
   is_known_supplier: Bool,
 ) -> Response {
+  claim if succeeds {
+    any http.json_of<ComponentReply>(_, shown) returned _ {
+      shown.supplier == id.supplier and shown.code == id.code and shown.is_from(catalog)
+    }
+  }
+
   // Nobody could ever declare a component whose supplier's name was mistyped. This is inside the
   // change so that an unknown supplier is refused at the same step as a competitor.
   if not is_known_supplier { fail error.not_found() }

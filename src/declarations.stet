@@ -16,6 +16,12 @@ pub fn add_routes(edit router: http.Router<Text>) {
 
 pub data RevisionReply is Json { revision: Int, declared_at: Moment, materials: List<Material> }
 
+pub spec fn RevisionReply.shows(self, revision: Revision) -> Bool {
+  @revision == revision.number
+    and @declared_at == revision.declaration.declared_at
+    and @materials == revision.declaration.materials
+}
+
 pub fn revision_reply(revision: Revision) -> RevisionReply {
   RevisionReply {
     revision: revision.number,
@@ -46,6 +52,14 @@ pub fn declare_reply(
   id: ComponentId,
   declared: Materials,
 ) -> Response {
+  claim if succeeds {
+    any http.json_of<RevisionReply>(_, shown) returned _ {
+      shown.materials == declared and any revision: Revision {
+        shown.shows(revision) and catalog.is_latest(id.supplier, id.code, revision)
+      }
+    }
+  }
+
   http.json_of(200, revision_reply(catalog.declare(tx, id, declared)))
 }
 
@@ -66,6 +80,14 @@ pub fn revisions_reply(
   id: ComponentId,
   paging: Paging,
 ) -> Response {
+  claim before http.json_of<PageReply<RevisionReply>>(_, sent) {
+    every shown in sent.items {
+      any revision: Revision {
+        shown.shows(revision) and catalog.has_revision(id.supplier, id.code, revision)
+      }
+    }
+  }
+
   page = catalog.revisions(caller, id, paging)
   items = page.items.map(revision => revision_reply(revision))
   http.json_of(200, PageReply { items, next: page.next })
