@@ -1,4 +1,5 @@
 // These cover what privacy.stet's proofs leave out: the handlers, and how the store cuts a page.
+import codec
 import server/scenarios { Reply, TestClient }
 import server/two_worlds
 import ./helpers { add_assembly, design, put_component, put_declaration, signed_in, with_server }
@@ -49,4 +50,66 @@ test "a supplier can't tell that a designer has dropped its component from a des
 
 test "a supplier can't tell that a designer has deleted a design" {
   expect_hidden((dana, pack) => dana.delete(pack))
+}
+
+type Letter = a | b | c
+type Rival = acme | bolt
+data RivalWrite { rival: Rival, code: Letter, revisions: Few }
+type Few = Int where 0 <= it <= 2
+
+// The privacy proof supposes this: the store cuts the same page, whatever rows lie on either side.
+test "no cursor, even a borrowed or a forged one, shows that competitors have written" (
+  writes: [RivalWrite; 3],
+  forged_end: [u8; 6],
+) {
+  with_server(() => {
+    (outsider, dana) = (signed_in("acme2"), signed_in("dana"))
+    for id in ["acme/m", "acme/n", "acme2/a", "acme2/c", "bolt/m", "bolt/n"] {
+      _ = put_component(dana, id)
+      for grams in 1..=2 {
+        _ = put_declaration(signed_in(id.cut('/').0), id, ["pet {grams} 0"])
+      }
+    }
+
+    lists = ["/components", "/components/acme2/a/revisions"]
+    var cursors: List<Text> = [""]
+    for list in lists {
+      own = outsider.get("{list}?limit=1").text_at("next")
+      cursors.append([copy own, own.first_bytes(6) + codec.hex(forged_end)])
+    }
+
+    for list in [
+      "/components?limit=1", "/components?limit=5", "/components/bolt/m/revisions?limit=1",
+    ] {
+      cursors.push(dana.get(list).text_at("next"))
+    }
+
+    cursors.push(signed_in("bolt").get("/components?limit=1").text_at("next"))
+    before = pages_of(outsider, lists, cursors)
+    for write in writes {
+      (rival, id) = (signed_in(write.rival.name), "{write.rival.name}/{write.code.name}")
+      expect put_component(rival, id).status() < 300
+      for i in 0..write.revisions {
+        expect put_declaration(rival, id, ["pet {i + 1} 0"]).status() == 200
+      }
+    }
+
+    expect pages_of(outsider, lists, cursors) == before
+  })
+}
+
+// With a limit of 2, a page ends just at the client's last row.
+fn pages_of(client: TestClient, lists: [Str], cursors: [Text]) -> List<Text> {
+  var pages = List<Text>()
+  for list in lists {
+    for cursor in cursors {
+      for limit in 1..=3 {
+        page = client.get("{list}?limit={limit}&from={cursor}")
+        expect page.status() == 200
+        pages.push(page.body)
+      }
+    }
+  }
+
+  pages
 }
