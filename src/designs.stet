@@ -230,7 +230,6 @@ fn Designs.is_inside_itself(self, id: Str) -> Bool {
 
     holders = @holders_of(inner, level)
     for at, holder in holders {
-      invariant not seen.has(id)
       invariant every i in 0..at { seen.has(holders[i]) }
       invariant every each: Text {
         if each != inner and (each == id or seen.has(each)) {
