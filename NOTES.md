@@ -1,19 +1,7 @@
 # Notes
 
 ## Open questions
-- **Does "at any depth" mean more than pack, case and pallet?** We assume that it may. An assembly
-  can hold others of its own level (a multipack, an inner case) or of a lower one, to any depth.
-- **May a supplier see any totals?** We assume not. A total mixes suppliers, so a supplier could
-  subtract its own figures and learn a competitor's. Assemblies are for designers alone.
-- **Should a design be able to stay on an old declaration?** We assume not. A revision reaches every
-  design at once. Earlier revisions are kept, and a total says which ones it used.
-- **How much may one supplier store?** We assume that suppliers are trusted not to fill the server.
-  Each may use about 1 GB of memory, and nothing is ever deleted. On a server with less than that to
-  spare for each, one can leave its competitors with 507s, and can tell roughly how full the server
-  was. The alternatives are lower quotas, or keeping declarations on disk, which is hard to undo.
-- **Should a supplier at its quota still be able to correct a declaration?** We assume that none
-  gets there. If one does, its last figures stay in every total until the quota is raised in the
-  code.
+None.
 
 ## Rules that must always hold
 1. A competitor can't learn my components or declarations, or even that they exist.
@@ -23,12 +11,18 @@
 5. Missing weight never passes for zero: a total that lacks a declaration says so.
 6. A design always makes sense: all that it holds exists, nothing holds itself, and nothing holds a
    higher level than its own.
+7. A filed report is complete, and it and its totals never change or disappear, whatever anyone does
+   during or after the filing.
+8. A report's figures are exact, and every piece counts at just one level, so the levels' weights add
+   up to the total, overall and for each material.
+9. All that a draft ships exists, and suppliers learn nothing of any report.
 
 ## Other rules
 - A supplier's name and a component's code are 1 to 64 ASCII letters, digits, `-`, `_` or `.`, don't
   begin with `.`, and are case-sensitive. A component's or an assembly's `name` is up to 200 bytes.
 - The server won't start if a supplier and a designer share a name or a token.
-- A supplier gets 404 for anything under a competitor's name, and 403 for any assembly.
+- A supplier gets 404 for anything under a competitor's name, and 403 for any assembly or report.
+  It sees no totals, since it could subtract its own figures and learn a competitor's.
 - A component has to be registered before it's declared or used, under a supplier who has a token.
   It's never deleted. If that supplier's token is revoked, it stays in designs but can't be renamed.
 - Designers see every supplier's declarations, but can't make one.
@@ -39,12 +33,17 @@
 - A material weighs over 0 and up to 10,000,000 g, to six places, and its recycled percentage has up
   to four. A figure with more places is refused, and never rounded.
 - Declaring the current figures again makes no new revision. A declaration can't be withdrawn.
-- Each supplier may have 10,000 components and 100,000 revisions. More gets 409.
+- A revision reaches every design at once. Only a report can pin an earlier one.
+- Each supplier may have 10,000 components and 100,000 revisions. More gets 409, even a correction.
+- Suppliers are trusted not to fill the server. Each may use about 1 GB of memory, which is never
+  freed. With less than that to spare for each, one can leave its competitors with 507s, and can
+  tell roughly how full the server was.
 - A write that repeats its `Idempotency-Key` within a day isn't done again, and gets the first
   reply. If that was a component's or a declaration's of over 2,000 bytes, it gets 409
   `already_done`.
 - An assembly has at least one line, and at most 200 of components and 200 of assemblies. A quantity
   is a whole number from 1 to 1,000,000,000. Lines for the same thing add up.
+- An assembly can hold others of its own level (a multipack, an inner case), to any depth.
 - A level needn't add packaging of its own, and can skip one, as when a pallet holds packs.
 - Any designer can edit any assembly, and the last edit wins. Its level can't change, and it can't
   be deleted while another holds it.
@@ -54,3 +53,14 @@
 - A total that needs over 1 GiB of memory, or more time than a request has, is refused, and never
   approximated. 10,000 levels fit, and so do 500,000 different materials, but not always both at
   once.
+- A report has 1 to 2,000 shipments, of any level, and up to 2,000 pins, one for each component. Its
+  days are only labels, and reports may overlap. Any designer can replace, delete or file any draft.
+- A draft follows today's designs and latest declarations, apart from what it pins. A pin has to be
+  on a revision that exists (so 0 gets 422), even if its component isn't shipped. It doesn't fix the
+  component's name.
+- In a report, a piece counts at the level of the assembly that directly lists it.
+- An assembly can't be deleted while a draft ships it. A filed report holds nothing up, so its
+  shipments may name assemblies that are gone. A correction is a new report.
+- Filing fixes the totals as they are at that moment, with components' names, counts and revisions.
+- A report of 2,000 different pallets, with 10,000 components of 100 materials between them, totals
+  and files. One that's too large is refused, and stays a draft.
