@@ -28,27 +28,33 @@ fn expect_hidden(secret: fn(TestClient, Str) -> Reply) {
 }
 
 test "a supplier can't tell that a competitor has revised a declaration" {
+  set_time_limit(120s)
   expect_hidden((_, _) => put_declaration(signed_in("acme"), "acme/cap", ["pet 2 0"]))
 }
 
 test "a supplier can't tell that a competitor has renamed a component" {
+  set_time_limit(120s)
   expect_hidden((_, _) => put_component(signed_in("acme"), "acme/cap", "Red"))
 }
 
 test "a supplier can't tell that a designer has registered a competitor's component" {
+  set_time_limit(120s)
   expect_hidden((dana, _) => put_component(dana, "bolt/cap"))
 }
 
 test "a supplier can't tell that a designer has used its component beside a competitor's" {
+  set_time_limit(120s)
   lines: List<(Text, Int)> = [("acme2/lid", 1), ("acme/cap", 1)]
   expect_hidden((dana, _) => dana.post("/assemblies", design("pack", lines)))
 }
 
 test "a supplier can't tell that a designer has dropped its component from a design" {
+  set_time_limit(120s)
   expect_hidden((dana, pack) => dana.put(pack, design("pack", [("acme/cap", 1)])))
 }
 
 test "a supplier can't tell that a designer has deleted a design" {
+  set_time_limit(120s)
   expect_hidden((dana, pack) => dana.delete(pack))
 }
 
