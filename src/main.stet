@@ -11,7 +11,7 @@ import ./assemblies
 import ./components
 import ./declarations
 import ./privacy
-import ./reports
+import ./summaries
 import ./state { database }
 
 fn add_routes(edit router: http.Router<Text>) {
@@ -23,7 +23,7 @@ fn add_routes(edit router: http.Router<Text>) {
   components.add_routes(edit router)
   declarations.add_routes(edit router)
   assemblies.add_routes(edit router)
-  reports.add_routes(edit router)
+  summaries.add_routes(edit router)
   router.health("/healthz", () => true)
 }
 

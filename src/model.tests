@@ -75,7 +75,7 @@ fn expect_uses(reply: Reply, path: Str, model: Model, pieces: [Int]) {
   }
 }
 
-fn expect_report(reply: Reply, model: Model, slot: Slot) {
+fn expect_summary(reply: Reply, model: Model, slot: Slot) {
   pieces = model.pieces(:assembly(slot))
   missing = pieces.filter(piece => not model.declared.has(piece))
   expect reply.json_at("complete") == "{missing.is_empty()}"
@@ -155,7 +155,7 @@ fn expect_agreement(levels: [Str], actions: [Action]) {
     }
 
     for slot in 0..4 {
-      expect_report(dana.get("/assemblies/{ids[slot]}/totals"), model, slot)
+      expect_summary(dana.get("/assemblies/{ids[slot]}/totals"), model, slot)
     }
   }
 }

@@ -30,9 +30,9 @@ data Breakdown { overall: Flat<Figures>, materials: List<MaterialFigures> }
 data Use { supplier: Text, code: Text, name: Text, count: Text, revision: Int? }
 Use is Json { writes_null = true }
 
-// An incomplete report has no `total`, so a client that ignores `complete` still can't take part of
-// the weight for all of it.
-data Report {
+// An incomplete summary has no `total`, so a client that ignores `complete` still can't take part
+// of the weight for all of it.
+data Summary {
   complete: Bool,
   total: Breakdown?,
   declared_so_far: Breakdown?,
@@ -40,9 +40,9 @@ data Report {
   components: List<Use>,
 }
 
-Report is Json { writes_null = true }
+Summary is Json { writes_null = true }
 
-data ReportReply is Json { id: Text, name: Text, level: Level, report: Flat<Report> }
+data TotalsReply is Json { id: Text, name: Text, level: Level, summary: Flat<Summary> }
 
 // Whether these are the exact figures of one material in the parts or, with none, of all.
 spec fn are_figures_of(figures: Flat<Figures>, parts: [Part], material: Text?) -> Bool {
@@ -82,7 +82,7 @@ spec fn are_uses_of(uses: [Use], parts: [Part]) -> Bool {
 
 // There's a total just when everything inside has been declared. Otherwise the figures are there
 // under the other name.
-spec fn Report.is_of(self, parts: [Part]) -> Bool {
+spec fn Summary.is_of(self, parts: [Part]) -> Bool {
   (shown, absent) = if @complete { (@total, @declared_so_far) } else { (@declared_so_far, @total) }
   @complete == meaning.is_fully_declared(parts, parts.size - 1)
     and shown is some(breakdown)
@@ -175,7 +175,7 @@ fn uses_in(bill: Bill, totals: Totals) -> List<Use> {
   uses
 }
 
-fn report_on(bill: Bill) -> Report {
+fn summary_of(bill: Bill) -> Summary {
   proved require meaning.has_each_component_once(bill.parts)
   claim result.is_of(bill.parts)
 
@@ -185,17 +185,17 @@ fn report_on(bill: Bill) -> Report {
   missing = components.filter(each => each.revision is none)
   breakdown = breakdown_of(bill, sums.tally)
   if sums.tally.undeclared.is_zero() {
-    Report { complete: true, total: breakdown, declared_so_far: none, missing, components }
+    Summary { complete: true, total: breakdown, declared_so_far: none, missing, components }
   } else {
-    Report { complete: false, total: none, declared_so_far: breakdown, missing, components }
+    Summary { complete: false, total: none, declared_so_far: breakdown, missing, components }
   }
 }
 
-fn reply_for(state: State, designer: Designer, id: Str) -> ReportReply {
+fn reply_for(state: State, designer: Designer, id: Str) -> TotalsReply {
   claim fails == (state.designs.row(id) is none)
   claim if succeeds {
     any bill: Bill {
-      bills.is_bill_for(bill.parts, state, id) and result.report.value.is_of(bill.parts)
+      bills.is_bill_for(bill.parts, state, id) and result.summary.value.is_of(bill.parts)
     }
   }
 
@@ -204,7 +204,7 @@ fn reply_for(state: State, designer: Designer, id: Str) -> ReportReply {
   claim if succeeds {
     every supplier: Text {
       every code: Text {
-        (any use in result.report.value.missing { use.supplier == supplier and use.code == code })
+        (any use in result.summary.value.missing { use.supplier == supplier and use.code == code })
           == (state.designs.uses_component(id, supplier, code)
             and not state.catalog.is_declared(supplier, code))
       }
@@ -212,14 +212,14 @@ fn reply_for(state: State, designer: Designer, id: Str) -> ReportReply {
   }
 
   claim if succeeds {
-    (result.report.value.total is not none) == result.report.value.missing.is_empty()
+    (result.summary.value.total is not none) == result.summary.value.missing.is_empty()
   }
 
   assembly = error.found(state.designs.find(designer, id))
   bill = bills.bill_of(state, designer, id)
-  report = report_on(bill)
-  proof missing_are_the_undeclared(report, bill, state, id)
-  ReportReply { id, name: assembly.name, level: assembly.level, report: Flat(report) }
+  summary = summary_of(bill)
+  proof missing_are_the_undeclared(summary, bill, state, id)
+  TotalsReply { id, name: assembly.name, level: assembly.level, summary: Flat(summary) }
 }
 
 // One read sees the data at one moment, so a total never mixes a design with part of a later edit.
