@@ -8,4 +8,4 @@ limits src/main.stet
   may edit ($DATA or data) including $MORE_DATA
   nobody may use saved_state.Tx.skip_proof
   // A supplier's write goes through src/state, which bounds what's kept of its reply.
-  only src/state, src/assemblies may use saved_state.Database.write
+  only src/state, src/assemblies, src/reports may use saved_state.Database.write

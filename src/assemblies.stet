@@ -54,7 +54,11 @@ fn update(designer: Designer, request: Request, id: Str, assembly: Assembly) -> 
 }
 
 fn delete(designer: Designer, request: Request, id: Str) -> Response {
-  database.write(request, designer, (state, _) => {
+  database.write(request, designer, (state, tx) => {
+    if state.ledger.ships(tx, id) {
+      fail error.conflict("a draft report ships this assembly", code: "in_use")
+    }
+
     state.designs.remove(id)
     http.empty(204)
   })

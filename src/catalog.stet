@@ -65,6 +65,10 @@ pub spec fn Catalog.is_declared(self, supplier: Str, code: Str) -> Bool {
   any number: Int { @declarations.row((supplier, code, number)) is not none }
 }
 
+pub spec fn Catalog.is_revision(self, supplier: Str, code: Str, number: Int) -> Bool {
+  @declarations.row((supplier, code, number)) is not none
+}
+
 fn Catalog.current(self, supplier: Str, code: Str) -> Revision? {
   claim @is_latest(supplier, code, result)
 
@@ -108,6 +112,11 @@ fn Catalog.entry(self, id: ComponentId) -> Entry? {
 // Whether a component is registered, for a change that's being made.
 pub fn Catalog.has(self, tx: Tx, id: ComponentId) -> Bool {
   access.may_change(tx, id.supplier) and @components.has(id.key())
+}
+
+// Whether a component has this revision, for a change that's being made.
+pub fn Catalog.can_pin(self, tx: Tx, id: ComponentId, number: Int) -> Bool {
+  access.may_change(tx, id.supplier) and @declarations.has((id.supplier, id.code, number))
 }
 
 // Lists the components that the caller may see.

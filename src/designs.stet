@@ -113,6 +113,11 @@ pub spec fn Designs.make_sense(self, catalog: Catalog) -> Bool {
 
 pub fn Designs.find(self, _: Designer, id: Str) -> Assembly? { @assemblies.get(id) }
 
+// Whether an assembly exists, for a change that's being made.
+pub fn Designs.has(self, tx: Tx, id: Str) -> Bool {
+  tx.role == access.designer_role and @assemblies.has(id)
+}
+
 pub fn Designs.list(self, _: Designer, paging: Paging) -> store.Page<(Text, Assembly)> {
   @assemblies.all().page<(Text, Assembly)>(paging.from, paging.limit, (id, row) => (id, row))
 }
@@ -253,6 +258,11 @@ fn Designs.holders_of(self, id: Str, level: Level) -> List<Text> {
   }
 
   @assemblies.all_with_key(it => it.of, (id, level.rank)).keys()
+}
+
+// Whether `rule` is true of the id of each assembly that a change has removed.
+pub fn Designs.all_removed(self, before: Designs, rule: fn(Str) -> Bool) -> Bool {
+  @assemblies.all_changes(before.assemblies, (id, _, now) => now is not none or rule(id))
 }
 
 pub fn check_rules(before: Designs, after: Designs, catalog: Catalog, edit tx: Tx) {

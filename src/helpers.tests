@@ -11,7 +11,7 @@ fn token_list(names: [Str]) -> Text { names.map(name => "{name}:{token_of(name)}
 pub fn with_server(scene: fn()) {
   settings: List<Text> = [
     "SUPPLIER_TOKENS={token_list(["acme", "acme2", "bolt", "avocet", "bittern"])}",
-    "DESIGNER_TOKENS={token_list(["dana", "dev"])}",
+    "DESIGNER_TOKENS={token_list(["dana", "dev", "eli"])}",
   ]
 
   scenarios.run(main.main, settings: settings, scene)
@@ -56,4 +56,32 @@ pub fn design(level: Str, lines: [(Text, Int)]) -> Text {
 // Returns the new assembly's id.
 pub fn add_assembly(client: TestClient, level: Str, lines: [(Text, Int)]) -> Text {
   client.post("/assemblies", design(level, lines)).text_at("id")
+}
+
+// `id`'s own supplier registers and declares it.
+pub fn declare(id: Str, rows: [Str]) {
+  supplier = signed_in(id.cut('/').0)
+  _ = put_component(supplier, id)
+  expect put_declaration(supplier, id, rows).status() == 200
+}
+
+pub fn figures_at(reply: Reply, path: Str) -> Text {
+  ["grams", "recycled_grams", "recycled_percent"].map(f => reply.text_at("{path}.{f}")).join(" ")
+}
+
+// Returns the JSON of a draft for 2026. A pin has a revision, after a component's "supplier/code".
+pub fn draft(shipments: [(Text, Int)], pins: [(Text, Int)] = []) -> Text {
+  shipped = shipments.map(((id, n)) => json.object().put("id", id).put("quantity", n).finish())
+  pinned = pins.map(((id, revision)) => {
+    (supplier, some(code)) = id.cut('/') else panic("a pin has a supplier and a code")
+    json.object().put("supplier", supplier).put("code", code).put("revision", revision).finish()
+  })
+
+  labels = `"name":"A year","first_day":"2026-01-01","last_day":"2026-12-31"`
+  "\{{labels},\"shipments\":[{shipped.join(",")}],\"pins\":[{pinned.join(",")}]}"
+}
+
+// Returns the new report's path.
+pub fn add_report(client: TestClient, body: Str) -> Text {
+  "/reports/{client.post("/reports", body).text_at("id")}"
 }

@@ -11,6 +11,7 @@ import ./assemblies
 import ./components
 import ./declarations
 import ./privacy
+import ./reports
 import ./summaries
 import ./state { database }
 
@@ -24,6 +25,7 @@ fn add_routes(edit router: http.Router<Text>) {
   declarations.add_routes(edit router)
   assemblies.add_routes(edit router)
   summaries.add_routes(edit router)
+  reports.add_routes(edit router)
   router.health("/healthz", () => true)
 }
 

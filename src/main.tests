@@ -3,7 +3,9 @@ import server/access_test { Customer }
 import server/request_search
 import server/scenarios { anonymous }
 import server/two_worlds
-import ./helpers { add_assembly, design, put_component, put_declaration, signed_in, with_server }
+import ./helpers {
+  add_assembly, add_report, design, draft, put_component, put_declaration, signed_in, with_server,
+}
 
 with scenarios
 
@@ -21,7 +23,8 @@ fn set_up_supplier(name: Str) -> Customer {
     expect designer.put("/assemblies/{outer}", design(level, [(pack, 3)])).status() == 200
   }
 
-  Customer { people: [supplier], staff: [designer], staff_only: ["/assemblies/*"] }
+  _ = add_report(designer, draft([(pack, 2)], [("{name}/{name}-bottle", 1)]))
+  Customer { people: [supplier], staff: [designer], staff_only: ["/assemblies/*", "/reports/*"] }
 }
 
 test "each route keeps suppliers apart" {
@@ -33,17 +36,21 @@ test "no sequence of requests breaks a rule" (seed: request_search.Seed) {
   request_search.run(with_server, seed, set_up_supplier)
 }
 
+fn try_to_pin(clients: [scenarios.TestClient], pack: Str) {
+  for client in clients {
+    _ = client.post("/reports", draft([(pack, 1)], [("acme/bottle", 1)]))
+  }
+}
+
 // This runs in two worlds, and fails if an outsider is sent anything different in them.
 test "a competitor can't tell that a component exists" {
   two_worlds.run(with_server, worlds => {
     (acme, bolt) = (signed_in("acme"), signed_in("bolt"))
     _ = put_component(bolt, "bolt/bottle")
-    _ = worlds.secretly(
-      owner: acme,
-      outsiders: [bolt, signed_in("acme2"), anonymous()],
-      () => put_component(acme, "acme/bottle"),
-    )
+    outsiders = [bolt, signed_in("acme2"), anonymous()]
+    _ = worlds.secretly(owner: acme, outsiders: outsiders, () => put_component(acme, "acme/bottle"))
     _ = put_component(bolt, "acme/bottle")
+    try_to_pin(outsiders, "nothing")
     worlds.also_get(["/components?limit=1", "/components/acme/bottle"])
   })
 }
@@ -54,13 +61,15 @@ test "a competitor can't tell that a component has been declared" {
     _ = put_component(acme, "acme/bottle")
     _ = put_component(bolt, "bolt/bottle")
     pack = add_assembly(signed_in("dana"), "pack", [("acme/bottle", 1), ("bolt/bottle", 1)])
+    outsiders = [bolt, signed_in("acme2"), anonymous()]
     _ = worlds.secretly(
       owner: acme,
-      outsiders: [bolt, signed_in("acme2"), anonymous()],
+      outsiders: outsiders,
       () => put_declaration(acme, "acme/bottle", ["PET 20 30"]),
     )
     _ = put_declaration(bolt, "bolt/bottle", ["pet 20 30"])
     _ = put_declaration(bolt, "acme/bottle", ["PET 20 30"])
+    try_to_pin(outsiders, pack)
     worlds.also_get([
       "/components/acme/bottle",
       "/components/acme/bottle/revisions",

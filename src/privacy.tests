@@ -2,7 +2,9 @@
 import codec
 import server/scenarios { Reply, TestClient }
 import server/two_worlds
-import ./helpers { add_assembly, design, put_component, put_declaration, signed_in, with_server }
+import ./helpers {
+  add_assembly, design, draft, put_component, put_declaration, signed_in, with_server,
+}
 
 with scenarios
 
@@ -20,6 +22,7 @@ fn expect_hidden(secret: fn(TestClient, Str) -> Reply) {
     expect done.status() < 300
 
     for id in ["acme2/cap", "acme/cap"] { _ = put_declaration(outsider, id, ["pet 2 0"]) }
+    expect outsider.post("/reports", draft([(pack, 1)], [("acme/cap", 2)])).status() == 403
     for path in ["/components", "/components/acme2/cap/revisions"] {
       cursor = outsider.get("{path}?limit=1").text_at("next")
       expect outsider.get("{path}?limit=1&from={cursor}").int_at("items.size") == 1

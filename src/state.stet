@@ -5,8 +5,14 @@ import server/saved_state { Tx }
 import server/store
 import ./catalog { Catalog }
 import ./designs { Designs }
+import ./ledger { Ledger }
 
-pub type State { pub catalog: Catalog = Catalog(), pub designs: Designs = Designs() }
+pub type State {
+  pub catalog: Catalog = Catalog(),
+  pub designs: Designs = Designs(),
+  pub ledger: Ledger = Ledger(),
+}
+
 pub State is store.Tables
 
 pub const database = saved_state.Database<State>.new()
@@ -28,7 +34,9 @@ pub inline fn write_as(
   })
 }
 
-pub spec fn State.makes_sense(self) -> Bool { @designs.make_sense(@catalog) }
+pub spec fn State.makes_sense(self) -> Bool {
+  @designs.make_sense(@catalog) and @ledger.makes_sense(@designs, @catalog)
+}
 
 pub proof fn new_state_makes_sense() { claim State {}.makes_sense() }
 
@@ -55,6 +63,7 @@ pub State is saved_state.Stored {
 
     catalog.check_quotas(was, now, edit tx)
     designs.check_rules(before.designs, after.designs, after.catalog, edit tx)
+    ledger.check_rules(before.ledger, after.ledger, before.designs, after.designs, now, edit tx)
 
     // The `if` leaves out the tests that break a rule on purpose. No route may skip a proof.
     if not tx.skips_proof {

@@ -1,20 +1,11 @@
 import server/scenarios { Reply }
-import ./helpers { add_assembly, design, put_component, put_declaration, signed_in, with_server }
+import ./helpers {
+  add_assembly, declare, design, figures_at, put_component, put_declaration, signed_in, with_server,
+}
 
 with scenarios
 
-// `id`'s own supplier registers and declares it.
-fn declare(id: Str, rows: [Str]) {
-  supplier = signed_in(id.cut('/').0)
-  _ = put_component(supplier, id)
-  expect put_declaration(supplier, id, rows).status() == 200
-}
-
 fn totals_of(id: Str) -> Reply { signed_in("dana").get("/assemblies/{id}/totals") }
-
-fn figures_at(reply: Reply, path: Str) -> Text {
-  ["grams", "recycled_grams", "recycled_percent"].map(f => reply.text_at("{path}.{f}")).join(" ")
-}
 
 test "a pallet's total has each level's own packaging, and a share that's weighted by mass" {
   with_server(() => {

@@ -1,0 +1,151 @@
+// The reports of what was shipped in a period. As with assemblies, the table is private, a read of
+// it takes a Designer, and a rule refuses anyone else's change.
+import error
+import json { Json }
+import time { Date }
+import server/saved_state { Tx }
+import server/store
+import ./access { Designer }
+import ./catalog { Catalog }
+import ./designs { AssemblyLine, Designs }
+import ./names { Code, ComponentId, Title }
+import ./paging { Paging }
+
+pub data Pin is Json { supplier: Code, code: Code, revision: Int }
+
+pub fn Pin.id(self) -> ComponentId { ComponentId { supplier: @supplier, code: @code } }
+
+// Each pinned component's revision, by its supplier and code.
+pub fn revisions_by_component(pins: [Pin]) -> Map<(Text, Text), Int> {
+  Map.of(pins, pin => (pin.id().key(), pin.revision))
+}
+
+pub type Shipments = List<AssemblyLine> where 1 <= it.size <= 2000, "must have 1 to 2,000 lines"
+
+pub type Pins = List<Pin>
+  where it.size <= 2000 and revisions_by_component(it).size == it.size,
+    "must have at most 2,000 lines, and each component once"
+
+// What a designer writes. The days are only labels.
+pub data Draft {
+  name: Title,
+  first_day: Date,
+  last_day: Date,
+  shipments: Shipments,
+  pins: Pins = [],
+} where first_day <= last_day, "must not have its last_day before its first_day"
+
+pub Draft is Json
+
+pub data Filing { at: Moment, by: Text }
+
+// `filing` is none while it's a draft.
+pub data Report { contents: Draft, filing: Filing? = none }
+
+// Finds a draft by the id of any assembly that it ships. A filed report holds nothing up.
+pub data Shippers { of: store.Index<Text> }
+
+spec fn Report.holds_up(self, assembly: Str) -> Bool {
+  @filing is none and any line in @contents.shipments { line.id == assembly }
+}
+
+pub Shippers is store.Indexes<Text, Report> {
+  fn add_keys(edit self, _id: Text, report: Report) {
+    claim every key: Text { @of.has(key) == (old @of.has(key) or report.holds_up(key)) }
+
+    if report.filing is not none { return }
+    for line in report.contents.shipments { @of.add(line.id) }
+  }
+}
+
+pub type Ledger { reports: store.Table<Text, Report, store.InMemory, Shippers> = store.Table() }
+
+pub Ledger is store.Tables
+
+pub fn Ledger.new() -> Ledger { Ledger {} }
+
+pub spec fn Ledger.row(self, id: Str) -> Report? { @reports.row(id) }
+
+// Whether all that it ships and pins exists.
+pub spec fn Draft.makes_sense(self, designs: Designs, catalog: Catalog) -> Bool {
+  (every line in @shipments { designs.row(line.id) is not none })
+    and every pin in @pins { catalog.is_revision(pin.supplier, pin.code, pin.revision) }
+}
+
+// The first half of rule 9 of NOTES.md.
+pub spec fn Ledger.makes_sense(self, designs: Designs, catalog: Catalog) -> Bool {
+  every id: Text {
+    if @row(id) is some(report) and report.filing is none {
+      report.contents.makes_sense(designs, catalog)
+    }
+  }
+}
+
+pub fn Ledger.find(self, _: Designer, id: Str) -> Report? { @reports.get(id) }
+
+pub fn Ledger.list(self, _: Designer, paging: Paging) -> store.Page<(Text, Report)> {
+  @reports.all().page<(Text, Report)>(paging.from, paging.limit, (id, row) => (id, row))
+}
+
+// Fails with a 422 that names the first line that the draft can't have.
+fn Draft.check_lines(self, tx: Tx, designs: Designs, catalog: Catalog) {
+  claim if succeeds { @makes_sense(designs, catalog) }
+  claim if tx.role == access.designer_role and @makes_sense(designs, catalog) { succeeds }
+
+  for at, line in @shipments {
+    if not designs.has(tx, line.id) {
+      unknown = error.new(422, "isn't an assembly", code: "unknown_assembly")
+      fail error.with_field(unknown, "shipments[{at}]")
+    }
+  }
+
+  for at, pin in @pins {
+    if not catalog.can_pin(tx, pin.id(), pin.revision) {
+      unknown = error.new(422, "isn't a revision of a component", code: "unknown_revision")
+      fail error.with_field(unknown, "pins[{at}]")
+    }
+  }
+}
+
+pub fn Ledger.add(edit self, tx: Tx, designs: Designs, catalog: Catalog, id: Str, draft: Draft) {
+  claim if tx.role == access.designer_role { succeeds == draft.makes_sense(designs, catalog) }
+  claim if succeeds {
+    @row(id) == Report { contents: draft } and @reports.differs_only_at(old @reports, id)
+  }
+
+  draft.check_lines(tx, designs, catalog)
+  @reports.insert(id, Report { contents: draft })
+}
+
+// Whether a draft ships the assembly itself.
+pub fn Ledger.ships(self, _: Tx, assembly: Str) -> Bool {
+  claim result == any id: Text { @row(id) is some(report) and report.holds_up(assembly) }
+
+  @reports.count_by(it => it.of, assembly) > 0
+}
+
+pub fn check_rules(
+  before: Ledger,
+  after: Ledger,
+  old_designs: Designs,
+  designs: Designs,
+  catalog: Catalog,
+  edit tx: Tx,
+) {
+  Ledger { reports } = after
+
+  by_designer = reports.all_changes(before.reports, (_, _, _) => tx.role == access.designer_role)
+  tx.guard_rule("only a designer changes a report", by_designer)
+
+  lines_exist = reports.all_changes(before.reports, (_, _, now) => {
+    Report { contents, filing } = now else return true
+    filing is not none
+      or (contents.shipments.all(line => designs.has(tx, line.id))
+        and contents.pins.all(pin => catalog.can_pin(tx, pin.id(), pin.revision)))
+  })
+
+  tx.guard_rule("all that a draft ships or pins exists", lines_exist)
+
+  shipped_stay = designs.all_removed(old_designs, id => not after.ships(tx, id))
+  tx.guard_rule("an assembly that a draft ships stays", shipped_stay)
+}

@@ -1,0 +1,72 @@
+// The routes for reports of a period's shipments, which all designers share.
+import error
+import format { Flat }
+import json { Json }
+import time { Date }
+import server/http { Created, Reply, Request, Response }
+import server/verbs { Verbs }
+import ./access { Designer }
+import ./ledger { Draft, Pins, Report, Shipments }
+import ./paging { PageReply, Paging }
+import ./state { database }
+
+pub fn add_routes(edit router: http.Router<Text>) {
+  router.read("GET /reports", list)
+  router.read("GET /reports/:id", show)
+
+  // The longest draft is about 0.6 MB, before it's indented.
+  router.with(http.Options { max_body: 2 << 20 }, group => { group.write("POST /reports", create) })
+}
+
+type Status = draft | filed
+
+// What the list shows of a report.
+data Heading {
+  id: Text,
+  name: Text,
+  first_day: Date,
+  last_day: Date,
+  status: Status,
+  filed_at: Moment?,
+  filed_by: Text?,
+}
+
+Heading is Json { writes_null = true }
+
+fn heading_of(id: Str, report: Report) -> Heading {
+  Heading {
+    id,
+    name: report.contents.name,
+    first_day: report.contents.first_day,
+    last_day: report.contents.last_day,
+    status: if report.filing is none { :draft } else { :filed },
+    filed_at: report.filing?.at,
+    filed_by: report.filing?.by,
+  }
+}
+
+data ReportReply is Json { heading: Flat<Heading>, shipments: Shipments, pins: Pins }
+
+fn report_reply(id: Str, report: Report) -> ReportReply {
+  Draft { shipments, pins, .. } = report.contents
+  ReportReply { heading: Flat(heading_of(id, report)), shipments, pins }
+}
+
+fn list(designer: Designer, request: Request, paging: Paging) -> PageReply<Heading> {
+  database.read(request, state => {
+    page = state.ledger.list(designer, paging)
+    PageReply { items: page.items.map(((id, row)) => heading_of(id, row)), next: page.next }
+  })
+}
+
+fn show(designer: Designer, request: Request, id: Str) -> ReportReply {
+  database.read(request, state => report_reply(id, error.found(state.ledger.find(designer, id))))
+}
+
+fn create(designer: Designer, request: Request, draft: Draft) -> Response {
+  database.write(request, designer, (state, tx) => {
+    id = tx.new_id()
+    state.ledger.add(tx, state.designs, state.catalog, id, draft)
+    Created(report_reply(id, Report { contents: draft })).respond()
+  })
+}

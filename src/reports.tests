@@ -1,0 +1,93 @@
+import server/scenarios { power_loss, start }
+import ./helpers { add_assembly, add_report, declare, draft, put_component, signed_in, with_server }
+
+with scenarios
+
+data Goods { pack: Text, case: Text, pallet: Text }
+
+// Everything is declared but the pallet's base.
+fn set_up() -> Goods {
+  dana = signed_in("dana")
+  declare("acme/bottle", ["PET 20.5 30"])
+  declare("bolt/cap", ["HDPE 2 0"])
+  declare("bolt/film", ["LDPE 10 50"])
+  declare("bolt/tray", ["board 95 80"])
+  _ = put_component(signed_in("bolt"), "bolt/base")
+  pack = add_assembly(dana, "pack", [("acme/bottle", 6), ("bolt/cap", 6), ("bolt/film", 1)])
+  case = add_assembly(dana, "case", [(pack, 4), ("bolt/tray", 1)])
+  pallet = add_assembly(dana, "pallet", [(case, 50), ("bolt/base", 1), ("bolt/film", 30)])
+  Goods { pack, case, pallet }
+}
+
+fn Goods.year(self, pins: [(Text, Int)] = []) -> Text {
+  draft([(@pallet, 10), (@case, 3), (@pack, 2), (@pack, 3)], pins)
+}
+
+fn refusal(reply: scenarios.Reply) -> Text { "{reply.status()} {reply.text_at("error")}" }
+
+test "designers share drafts, which survive a power failure and are listed without their lines" {
+  with_server(() => {
+    (goods, dana, eli) = (set_up(), signed_in("dana"), signed_in("eli"))
+    sent = goods.year([("acme/bottle", 1)])
+    created = dana.post("/reports", sent)
+    id = created.text_at("id")
+    heading = "\{\"id\":\"{id}\","
+      + `"name":"A year","first_day":"2026-01-01","last_day":"2026-12-31",`
+      + `"status":"draft","filed_at":null,"filed_by":null`
+    lines = sent.cut_text(`"2026-12-31"`).1 else panic("that's its last day")
+    expect created.status() == 201 and created.body == heading + lines
+    expect eli.post("/reports", goods.year().replace(`,"pins":[]`, "")).json_at("pins") == "[]"
+
+    power_loss()
+    start([])
+    expect eli.get("/reports/{id}").body == created.body
+    expect eli.get("/reports/nothing").status() == 404
+    first = eli.get("/reports?limit=1")
+    expect first.json_at("items") == "[{heading}}]"
+    second = eli.get("/reports?from={first.text_at("next")}")
+    expect second.int_at("items.size") == 1 and second.json_at("next") == "null"
+  })
+}
+
+test "a bad draft is refused, and stores nothing" {
+  with_server(() => {
+    (goods, dana) = (set_up(), signed_in("dana"))
+    for bad in [
+      goods.year().replace("2026-12-31", "2026-02-30"),
+      goods.year().replace("2026-12-31", "2025-12-31"),
+      goods.year().replace("2026-01-01", "2026-1-1"),
+      goods.year().replace("A year", " "),
+      draft([]),
+      draft(List.filled(2001, (goods.pack, 1))),
+      draft([(goods.pack, 0)]),
+      draft([(goods.pack, 1_000_000_001)]),
+      goods.year([("acme/bottle", 1), ("bolt/cap", 1), ("acme/bottle", 1)]),
+      goods.year(List.filled_by(2001, i => ("acme/{i}", 1))),
+    ] {
+      expect dana.post("/reports", bad).status() == 400
+    }
+
+    for id in ["acme/bottle", "acme/nothing", "bolt/base", "nobody/bottle"] {
+      for revision in [0, 3] {
+        no_revision = dana.post("/reports", goods.year([(id, revision)]))
+        expect refusal(no_revision) == "422 unknown_revision"
+        expect no_revision.text_at("field") == "pins[0]"
+      }
+    }
+
+    expect dana.delete("/assemblies/{goods.pallet}").status() == 204
+    no_pallet = dana.post("/reports", draft([(goods.pack, 1), (goods.pallet, 1)]))
+    expect refusal(no_pallet) == "422 unknown_assembly"
+    expect no_pallet.text_at("field") == "shipments[1]"
+    expect dana.get("/reports").int_at("items.size") == 0
+  })
+}
+
+test "an assembly can't be deleted while a draft ships it" {
+  with_server(() => {
+    (goods, dana) = (set_up(), signed_in("dana"))
+    _ = add_report(dana, goods.year())
+    expect refusal(dana.delete("/assemblies/{goods.pallet}")) == "409 in_use"
+    expect dana.get("/assemblies/{goods.pallet}").status() == 200
+  })
+}
