@@ -117,6 +117,50 @@ pub fn Ledger.add(edit self, tx: Tx, designs: Designs, catalog: Catalog, id: Str
   @reports.insert(id, Report { contents: draft })
 }
 
+pub spec fn Ledger.is_draft(self, id: Str) -> Bool {
+  @row(id) is some(report) and report.filing is none
+}
+
+fn Ledger.draft(self, id: Str) -> Draft {
+  report = error.found(@reports.get(id))
+  if report.filing is not none {
+    fail error.conflict("this report has been filed", code: "already_filed")
+  }
+
+  report.contents
+}
+
+pub fn Ledger.replace(
+  edit self,
+  tx: Tx,
+  designs: Designs,
+  catalog: Catalog,
+  id: Str,
+  draft: Draft,
+) {
+  claim if tx.role == access.designer_role {
+    succeeds == ((old self).is_draft(id) and draft.makes_sense(designs, catalog))
+  }
+
+  claim if succeeds {
+    @row(id) == Report { contents: draft } and @reports.differs_only_at(old @reports, id)
+  }
+
+  _ = @draft(id)
+  draft.check_lines(tx, designs, catalog)
+  @reports.put(id, Report { contents: draft })
+}
+
+pub fn Ledger.remove(edit self, id: Str) {
+  claim succeeds == (old self).is_draft(id)
+  claim if succeeds {
+    @row(id) is none and @reports.differs_only_at(old @reports, id)
+  }
+
+  _ = @draft(id)
+  @reports.remove(id)
+}
+
 // Whether a draft ships the assembly itself.
 pub fn Ledger.ships(self, _: Tx, assembly: Str) -> Bool {
   claim result == any id: Text { @row(id) is some(report) and report.holds_up(assembly) }

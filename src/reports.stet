@@ -15,7 +15,12 @@ pub fn add_routes(edit router: http.Router<Text>) {
   router.read("GET /reports/:id", show)
 
   // The longest draft is about 0.6 MB, before it's indented.
-  router.with(http.Options { max_body: 2 << 20 }, group => { group.write("POST /reports", create) })
+  router.with(http.Options { max_body: 2 << 20 }, group => {
+    group.write("POST /reports", create)
+    group.write("PUT /reports/:id", update)
+  })
+
+  router.write("DELETE /reports/:id", delete)
 }
 
 type Status = draft | filed
@@ -68,5 +73,19 @@ fn create(designer: Designer, request: Request, draft: Draft) -> Response {
     id = tx.new_id()
     state.ledger.add(tx, state.designs, state.catalog, id, draft)
     Created(report_reply(id, Report { contents: draft })).respond()
+  })
+}
+
+fn update(designer: Designer, request: Request, id: Str, draft: Draft) -> Response {
+  database.write(request, designer, (state, tx) => {
+    state.ledger.replace(tx, state.designs, state.catalog, id, draft)
+    http.json_of(200, report_reply(id, Report { contents: draft }))
+  })
+}
+
+fn delete(designer: Designer, request: Request, id: Str) -> Response {
+  database.write(request, designer, (state, _) => {
+    state.ledger.remove(id)
+    http.empty(204)
   })
 }

@@ -1,3 +1,4 @@
+import tasks
 import server/scenarios { power_loss, start }
 import ./helpers { add_assembly, add_report, declare, draft, put_component, signed_in, with_server }
 
@@ -83,11 +84,40 @@ test "a bad draft is refused, and stores nothing" {
   })
 }
 
-test "an assembly can't be deleted while a draft ships it" {
+test "a draft can be replaced or deleted, and until then it keeps what it ships" {
   with_server(() => {
-    (goods, dana) = (set_up(), signed_in("dana"))
-    _ = add_report(dana, goods.year())
+    (goods, dana, eli) = (set_up(), signed_in("dana"), signed_in("eli"))
+    report = add_report(dana, goods.year([("acme/bottle", 1)]))
+    before = dana.get(report).body
     expect refusal(dana.delete("/assemblies/{goods.pallet}")) == "409 in_use"
-    expect dana.get("/assemblies/{goods.pallet}").status() == 200
+    expect refusal(eli.put(report, draft([("nothing", 1)]))) == "422 unknown_assembly"
+    expect refusal(eli.put(report, goods.year([("bolt/cap", 2)]))) == "422 unknown_revision"
+    expect eli.put(report, draft([])).status() == 400
+    expect dana.get(report).body == before
+
+    replaced = eli.put(report, draft([(goods.case, 7)]))
+    expect replaced.status() == 200 and replaced.body == dana.get(report).body
+    expect replaced.int_at("shipments.0.quantity") == 7 and replaced.json_at("pins") == "[]"
+    expect dana.delete("/assemblies/{goods.pallet}").status() == 204
+    expect refusal(dana.delete("/assemblies/{goods.case}")) == "409 in_use"
+
+    expect eli.delete(report).status() == 204
+    for reply in [dana.get(report), dana.delete(report), dana.put(report, goods.year())] {
+      expect reply.status() == 404
+    }
+
+    expect dana.delete("/assemblies/{goods.case}").status() == 204
+  })
+}
+
+test "when one designer deletes a pallet as another ships it, only one succeeds" {
+  with_server(() => {
+    (goods, dana, eli) = (set_up(), signed_in("dana"), signed_in("eli"))
+    statuses = simulate(only: [], () => tasks.map_index(2, i => {
+      if i == 0 { return dana.delete("/assemblies/{goods.pallet}").status() }
+      eli.post("/reports", goods.year()).status()
+    }))
+
+    expect statuses == [204, 422] or statuses == [409, 201]
   })
 }
