@@ -2,24 +2,47 @@
 part proofs/gathering
 
 import ./access { Designer }
-import ./designs { Assembly }
+import ./designs { Assembly, AssemblyLine }
 import ./meaning { has_each_component_once, is_component_at, is_fully_declared }
-import ./names { ComponentId }
+import ./names { Code, ComponentId }
 import ./state { State }
 import ./totals { Bill, Line, Part }
 
-// Whether these parts are the stored assembly `root`, with nothing dropped, changed or added.
-pub spec fn is_bill_for(parts: [Part], state: State, root: Str) -> Bool {
-  is_assembly_at(parts, parts.size - 1, root)
-    and are_as_stored(parts, state, root)
-    and has_each_component_once(parts)
+// What's to be totaled.
+pub data Scope { lines: List<AssemblyLine> }
+
+pub fn Scope.of_one(id: Code) -> Scope { Scope { lines: [AssemblyLine { id, quantity: 1 }] } }
+
+// Whether the assembly is on one of the lines, or anywhere inside one that is.
+spec fn Scope.covers(self, state: State, id: Str) -> Bool {
+  any line in @lines { id == line.id or state.designs.is_inside(id, line.id) }
 }
 
-spec fn are_as_stored(parts: [Part], state: State, root: Str) -> Bool {
+pub spec fn Scope.uses_component(self, state: State, supplier: Str, code: Str) -> Bool {
+  any line in @lines { state.designs.uses_component(line.id, supplier, code) }
+}
+
+// Whether all that it names exists.
+pub spec fn Scope.is_in(self, state: State) -> Bool {
+  every line in @lines { state.designs.row(line.id) is not none }
+}
+
+// Whether the bill is the scope's stored assemblies, with nothing dropped, changed or added.
+pub spec fn is_bill_for(bill: Bill, state: State, scope: Scope) -> Bool {
+  bill.top.size == scope.lines.size
+    and (every i, line in scope.lines {
+      bill.top[i].quantity == line.quantity
+        and is_assembly_at(bill.parts, bill.top[i].part, line.id)
+    })
+    and are_as_stored(bill.parts, state, scope)
+    and has_each_component_once(bill.parts)
+}
+
+spec fn are_as_stored(parts: [Part], state: State, scope: Scope) -> Bool {
   every part in parts {
     match part {
-      :component(entry) => state.catalog.has_entry(entry)
-        and state.designs.uses_component(root, entry.supplier, entry.code)
+      :component(entry) =>
+        state.catalog.has_entry(entry) and scope.uses_component(state, entry.supplier, entry.code)
       :assembly(id, lines) =>
         state.designs.row(id) is some(stored) and match_lines(parts, lines, stored)
     }
@@ -44,9 +67,9 @@ spec fn is_assembly_at(parts: [Part], at: Int, id: Str) -> Bool {
   parts.get(at) is some(:assembly(its_id, _)) and its_id == id
 }
 
-// The parts of `root` so far, and the position of each.
+// The scope's parts so far, and the position of each.
 type Builder {
-  root: Text,
+  scope: Scope,
   parts: List<Part> = [],
   components: Map<(Text, Text), Size> = Map(),
   assemblies: Map<Text, Size> = Map(),
@@ -61,7 +84,7 @@ fn broken_design(state: State) -> never {
 
 // Returns the component's position, and adds it if this is its first use.
 fn Builder.place_component(edit self, state: State, designer: Designer, id: ComponentId) -> Size {
-  proved require @is_sound(state), state.designs.uses_component(@root, id.supplier, id.code)
+  proved require @is_sound(state), @scope.uses_component(state, id.supplier, id.code)
   proved require if state.makes_sense() { state.catalog.is_registered(id.supplier, id.code) }
   claim @is_sound(state) and is_component_at(@parts, result, id.supplier, id.code)
   claim (old @parts).is_prefix_of(@parts) and identical(@assemblies, old @assemblies)
@@ -78,7 +101,7 @@ fn Builder.place_component(edit self, state: State, designer: Designer, id: Comp
 // The assemblies that this one holds have to be added first.
 fn Builder.add_assembly(edit self, state: State, designer: Designer, id: Str, assembly: Assembly) {
   proved require @is_sound(state), state.designs.row(id) == assembly
-  proved require id == @root or state.designs.is_inside(id, @root)
+  proved require @scope.covers(state, id)
   proved require if state.makes_sense() {
     every line in assembly.assemblies { @assemblies.has(line.id) }
   }
@@ -117,15 +140,16 @@ fn Builder.add_assembly(edit self, state: State, designer: Designer, id: Str, as
 type Step = open(Text) | close(Text, Assembly)
 
 // This keeps a stack of its own, since recursion would limit how deep a design can be.
-pub fn bill_of(state: State, designer: Designer, root: Str) -> Bill {
-  proved require state.designs.row(root) is not none
-  claim is_bill_for(result.parts, state, root)
+pub fn bill_of(state: State, designer: Designer, scope: Scope) -> Bill {
+  proved require if state.makes_sense() { scope.is_in(state) }
+  claim is_bill_for(result, state, scope)
 
-  var builder = Builder { root }, opened = Set<Text>(), steps: List<Step> = [:open(root)]
+  var builder = Builder { scope }, opened = Set<Text>()
+  var steps = scope.lines.map(line => Step.open(line.id))
   while steps.pop() is some(step) {
-    invariant builder.root == root and builder.is_sound(state) and are_steps_for(steps, state, root)
-    invariant if steps.size == 0 { is_assembly_at(builder.parts, builder.parts.size - 1, root) }
-    invariant if steps.first() is some(:open(_)) { steps.size == 1 and not opened.has(root) }
+    invariant identical(builder.scope, scope) and builder.is_sound(state)
+    invariant are_steps_for(steps, state, scope)
+    invariant every line in scope.lines { opened.has(line.id) or has_step_from(steps, 0, line.id) }
     invariant are_nested(steps, state) and all_get_added(opened, steps, builder.assemblies)
     invariant if state.makes_sense() { close_in_order(steps, builder.assemblies) }
 
@@ -153,5 +177,11 @@ pub fn bill_of(state: State, designer: Designer, root: Str) -> Bill {
     }
   }
 
-  Bill { parts: builder.parts }
+  var top = List<Line>()
+  for line in scope.lines {
+    part = builder.assemblies.get(line.id) else broken_design(state)
+    top.push(Line { part, quantity: line.quantity })
+  }
+
+  Bill { parts: builder.parts, top }
 }

@@ -65,9 +65,9 @@ pub spec fn in_lines(parts: [Part], at: Int, lines: [Line], measure: Measure) ->
   in_lines(parts, at, lines[..lines.size - 1], measure) + in_last
 }
 
-// How much there is in the whole assembly, which is the last part.
-pub spec fn in_all(parts: [Part], measure: Measure) -> Int {
-  in_part(parts, parts.size - 1, measure)
+// How much there is in the whole bill, whose top lines come after all of its parts.
+pub spec fn in_all(bill: Bill, measure: Measure) -> Int {
+  in_lines(bill.parts, bill.parts.size, bill.top, measure)
 }
 
 pub spec fn has_each_component_once(parts: [Part]) -> Bool {
@@ -97,6 +97,10 @@ pub spec fn is_fully_declared(parts: [Part], at: Int) -> Bool {
   }
 }
 
+pub spec fn is_complete(bill: Bill) -> Bool {
+  every line in bill.top { is_fully_declared(bill.parts, line.part) }
+}
+
 // No undeclared component can hide from the count of undeclared pieces, however deep it is.
 pub proof fn gaps_are_counted(bill: Bill, at: Int) {
   require 0 <= at < bill.parts.size
@@ -107,7 +111,7 @@ pub proof fn gaps_are_counted(bill: Bill, at: Int) {
   if bill.parts[at] is :assembly(_, lines) { gaps_in_lines_are_counted(bill, at, lines) }
 }
 
-proof fn gaps_in_lines_are_counted(bill: Bill, at: Int, lines: [Line]) {
+pub proof fn gaps_in_lines_are_counted(bill: Bill, at: Int, lines: [Line]) {
   require 0 <= at < bill.parts.size, every line in lines { line.part < at }
   claim in_lines(bill.parts, at, lines, :undeclared_pieces) >= 0
   claim (in_lines(bill.parts, at, lines, :undeclared_pieces) == 0)
@@ -142,7 +146,12 @@ pub proof fn recycled_is_within_weight(parts: [Part], at: Int, name: Text?) {
   }
 }
 
-proof fn recycled_in_lines_is_within_weight(parts: [Part], at: Int, lines: [Line], name: Text?) {
+pub proof fn recycled_in_lines_is_within_weight(
+  parts: [Part],
+  at: Int,
+  lines: [Line],
+  name: Text?,
+) {
   require at >= 0
   claim 0
     <= in_lines(parts, at, lines, :recycled(name))

@@ -7,13 +7,14 @@ import json { Json }
 import server/http { Request, Response }
 import server/verbs { Verbs }
 import ./access { Designer }
-import ./bills
+import ./bills { Scope }
 import ./designs { Level }
 import ./figures { Figures, figures_of }
 import ./catalog { Entry }
 import ./meaning { in_all }
+import ./names { Code }
 import ./state { State, database }
-import ./totals { Bill, Part, Tally, Totals }
+import ./totals { Bill, Tally, Totals }
 
 pub fn add_routes(edit router: http.Router<Text>) {
   // This is enough for a design that uses a supplier's whole quota, with no two materials alike.
@@ -45,36 +46,36 @@ Summary is Json { writes_null = true }
 data TotalsReply is Json { id: Text, name: Text, level: Level, summary: Flat<Summary> }
 
 // Whether these are the exact figures of one material in the parts or, with none, of all.
-spec fn are_figures_of(figures: Flat<Figures>, parts: [Part], material: Text?) -> Bool {
-  figures.value.show(in_all(parts, :weight(material)), in_all(parts, :recycled(material)))
+spec fn are_figures_of(figures: Flat<Figures>, bill: Bill, material: Text?) -> Bool {
+  figures.value.show(in_all(bill, :weight(material)), in_all(bill, :recycled(material)))
 }
 
 // Whether every figure is exact, and each material that weighs anything is listed once.
-spec fn Breakdown.is_of(self, parts: [Part]) -> Bool {
-  are_figures_of(@overall, parts, none)
-    and (every each in @materials { are_figures_of(each.figures, parts, each.material) })
+spec fn Breakdown.is_of(self, bill: Bill) -> Bool {
+  are_figures_of(@overall, bill, none)
+    and (every each in @materials { are_figures_of(each.figures, bill, each.material) })
     and @materials.all_distinct(each => each.material)
     and every name: Text {
-      in_all(parts, :weight(name)) == 0 or any each in @materials { each.material == name }
+      in_all(bill, :weight(name)) == 0 or any each in @materials { each.material == name }
     }
 }
 
-spec fn Use.is_of(self, entry: Entry, parts: [Part]) -> Bool {
+spec fn Use.is_of(self, entry: Entry, bill: Bill) -> Bool {
   @supplier == entry.supplier
     and @code == entry.code
     and @name == entry.name
     and @revision == entry.current?.number
-    and @count == signed_decimal(in_all(parts, :pieces_of(entry.supplier, entry.code)))
+    and @count == signed_decimal(in_all(bill, :pieces_of(entry.supplier, entry.code)))
 }
 
 // Whether the list has each of the components once, and nothing else.
-spec fn are_uses_of(uses: [Use], parts: [Part]) -> Bool {
+spec fn are_uses_of(uses: [Use], bill: Bill) -> Bool {
   (every use in uses {
-    any part in parts { part is :component(entry) and use.is_of(entry, parts) }
+    any part in bill.parts { part is :component(entry) and use.is_of(entry, bill) }
   })
-    and (every part in parts {
+    and (every part in bill.parts {
       if part is :component(entry) {
-        any use in uses { use.is_of(entry, parts) }
+        any use in uses { use.is_of(entry, bill) }
       }
     })
     and uses.all_distinct(use => (use.supplier, use.code))
@@ -82,27 +83,27 @@ spec fn are_uses_of(uses: [Use], parts: [Part]) -> Bool {
 
 // There's a total just when everything inside has been declared. Otherwise the figures are there
 // under the other name.
-spec fn Summary.is_of(self, parts: [Part]) -> Bool {
+spec fn Summary.is_of(self, bill: Bill) -> Bool {
   (shown, absent) = if @complete { (@total, @declared_so_far) } else { (@declared_so_far, @total) }
-  @complete == meaning.is_fully_declared(parts, parts.size - 1)
+  @complete == meaning.is_complete(bill)
     and shown is some(breakdown)
-    and breakdown.is_of(parts)
+    and breakdown.is_of(bill)
     and absent is none
-    and are_uses_of(@components, parts)
+    and are_uses_of(@components, bill)
     and @missing == @components.filter(use => use.revision is none)
 }
 
 fn breakdown_of(bill: Bill, tally: Tally) -> Breakdown {
   proved require every measure: meaning.Measure {
-    measure is :pieces_of(_, _) or tally.amount(measure) == in_all(bill.parts, measure)
+    measure is :pieces_of(_, _) or tally.amount(measure) == in_all(bill, measure)
   }
 
-  claim result.is_of(bill.parts)
+  claim result.is_of(bill)
 
   prove every name: Text? {
     0 <= tally.amount(:recycled(name)) <= tally.amount(:weight(name))
   } by {
-    meaning.recycled_is_within_weight(bill.parts, bill.parts.size - 1, name)
+    meaning.recycled_in_lines_is_within_weight(bill.parts, bill.parts.size, bill.top, name)
   }
 
   Breakdown { overall: Flat(figures_of(tally.overall)), materials: material_figures(tally) }
@@ -139,23 +140,23 @@ fn uses_in(bill: Bill, totals: Totals) -> List<Use> {
   proved require meaning.has_each_component_once(bill.parts), totals.counts.size == bill.parts.size
   proved require every at, part in bill.parts {
     if part is :component(entry) {
-      totals.counts[at].value() == in_all(bill.parts, :pieces_of(entry.supplier, entry.code))
+      totals.counts[at].value() == in_all(bill, :pieces_of(entry.supplier, entry.code))
     }
   }
 
-  claim are_uses_of(result, bill.parts)
+  claim are_uses_of(result, bill)
 
   var uses = List<Use>()
   for at, part in bill.parts {
     invariant every use in uses {
       any i in 0..at {
-        bill.parts[i] is :component(entry) and use.is_of(entry, bill.parts)
+        bill.parts[i] is :component(entry) and use.is_of(entry, bill)
       }
     }
 
     invariant every i in 0..at {
       if bill.parts[i] is :component(entry) {
-        any use in uses { use.is_of(entry, bill.parts) }
+        any use in uses { use.is_of(entry, bill) }
       }
     }
 
@@ -177,9 +178,9 @@ fn uses_in(bill: Bill, totals: Totals) -> List<Use> {
 
 fn summary_of(bill: Bill) -> Summary {
   proved require meaning.has_each_component_once(bill.parts)
-  claim result.is_of(bill.parts)
+  claim result.is_of(bill)
 
-  proof meaning.gaps_are_counted(bill, bill.parts.size - 1)
+  proof meaning.gaps_in_lines_are_counted(bill, bill.parts.size, bill.top)
   sums = totals.add_up(bill)
   components = uses_in(bill, sums)
   missing = components.filter(each => each.revision is none)
@@ -191,11 +192,11 @@ fn summary_of(bill: Bill) -> Summary {
   }
 }
 
-fn reply_for(state: State, designer: Designer, id: Str) -> TotalsReply {
+fn reply_for(state: State, designer: Designer, id: Code) -> TotalsReply {
   claim fails == (state.designs.row(id) is none)
   claim if succeeds {
     any bill: Bill {
-      bills.is_bill_for(bill.parts, state, id) and result.summary.value.is_of(bill.parts)
+      bills.is_bill_for(bill, state, Scope.of_one(id)) and result.summary.value.is_of(bill)
     }
   }
 
@@ -216,14 +217,15 @@ fn reply_for(state: State, designer: Designer, id: Str) -> TotalsReply {
   }
 
   assembly = error.found(state.designs.find(designer, id))
-  bill = bills.bill_of(state, designer, id)
+  scope = Scope.of_one(id)
+  bill = bills.bill_of(state, designer, scope)
   summary = summary_of(bill)
-  proof missing_are_the_undeclared(summary, bill, state, id)
+  proof missing_are_the_undeclared(summary, bill, state, scope)
   TotalsReply { id, name: assembly.name, level: assembly.level, summary: Flat(summary) }
 }
 
 // One read sees the data at one moment, so a total never mixes a design with part of a later edit.
 // The JSON is written inside it too, since only there may work go past a request's CPU limit.
-fn show(designer: Designer, request: Request, id: Str) -> Response {
+fn show(designer: Designer, request: Request, id: Code) -> Response {
   database.read(request, state => http.json_of(200, reply_for(state, designer, id)))
 }

@@ -10,14 +10,15 @@ import ./meaning { Measure, in_all, in_component, in_lines, in_material, in_part
 pub data Line { part: Size, quantity: Quantity }
 pub type Part = component(Entry) | assembly(id: Text, lines: List<Line>)
 
-// An assembly and all that's inside it. Each part is listed once, after everything that it holds,
-// so the last is the assembly itself.
-pub data Bill { parts: List<Part> }
-  where parts.size > 0 and every at, part in parts {
-    if part is :assembly(_, lines) {
-      every line in lines { line.part < at }
+// The assemblies in `top`, and all that's inside them. Each part is listed once, after everything
+// that it holds.
+pub data Bill { parts: List<Part>, top: List<Line> }
+  where (every line in top { parts.get(line.part) is some(:assembly(_, _)) })
+    and every at, part in parts {
+      if part is :assembly(_, lines) {
+        every line in lines { line.part < at }
+      }
     }
-  }
 
 // Both are in picograms. A weight has six decimal places in grams, and a share has six as a
 // fraction, so their product is a whole number of picograms.
@@ -135,6 +136,38 @@ proof fn pieces_in_pile(parts: [Part], counts: [Integer], at: Int, entry: Entry,
   if end > 0 { pieces_in_pile(parts, counts, at, entry, end - 1) }
 }
 
+// Adds to the pile what these lines hold, for each copy of whatever has them, which is at `at`.
+fn add_lines(bill: Bill, at: Size, lines: [Line], copies: Integer, edit counts: List<Integer>) {
+  proved require at <= counts.size == bill.parts.size, every line in lines { line.part < at }
+  claim counts.size == bill.parts.size
+  claim every i in at..counts.size { counts[i].value() == (old counts)[i].value() }
+  claim every measure: Measure {
+    in_pile(bill.parts, counts, counts.size, measure)
+      == in_pile(bill.parts, old counts, counts.size, measure)
+        + copies.value() * in_lines(bill.parts, at, lines, measure)
+  }
+
+  spec parts = bill.parts
+  for done, line in lines {
+    invariant every i in at..counts.size { counts[i].value() == (old counts)[i].value() }
+    invariant every measure: Measure {
+      in_pile(parts, counts, parts.size, measure)
+        == in_pile(parts, old counts, parts.size, measure)
+          + copies.value() * in_lines(parts, at, lines[..done], measure)
+    }
+
+    spec before = counts
+    counts[line.part] = counts[line.part].add(copies.mul_int(line.quantity))
+    prove every measure: Measure {
+      in_pile(parts, counts, parts.size, measure)
+        == in_pile(parts, before, parts.size, measure)
+          + copies.value() * (line.quantity * in_part(parts, line.part, measure))
+    } by {
+      pile_after_edit(parts, before, counts, line.part, parts.size, measure)
+    }
+  }
+}
+
 // Replaces the pile's copies of the assembly at `at` with what they hold.
 fn unpack_one(bill: Bill, at: Size, lines: [Line], edit counts: List<Integer>) {
   proved require at < counts.size == bill.parts.size
@@ -156,25 +189,7 @@ fn unpack_one(bill: Bill, at: Size, lines: [Line], edit counts: List<Integer>) {
     pile_after_edit(parts, old counts, counts, at, parts.size, measure)
   }
 
-  spec emptied = counts
-  for done, line in lines {
-    invariant every i in at..counts.size { counts[i].value() == emptied[i].value() }
-    invariant every measure: Measure {
-      in_pile(parts, counts, parts.size, measure)
-        == in_pile(parts, emptied, parts.size, measure)
-          + copies.value() * in_lines(parts, at, lines[..done], measure)
-    }
-
-    spec before = counts
-    counts[line.part] = counts[line.part].add(copies.mul_int(line.quantity))
-    prove every measure: Measure {
-      in_pile(parts, counts, parts.size, measure)
-        == in_pile(parts, before, parts.size, measure)
-          + copies.value() * (line.quantity * in_part(parts, line.part, measure))
-    } by {
-      pile_after_edit(parts, before, counts, line.part, parts.size, measure)
-    }
-  }
+  add_lines(bill, at, lines, copies, edit counts)
 }
 
 // Returns how many pieces of each part are left once every assembly has been unpacked. Each is
@@ -183,23 +198,18 @@ fn unpack(bill: Bill) -> List<Integer> {
   claim result.size == bill.parts.size
   claim every i, part in bill.parts { part is :component(_) or result[i].value() == 0 }
   claim every measure: Measure {
-    in_pile(bill.parts, result, result.size, measure)
-      == in_part(bill.parts, result.size - 1, measure)
+    in_pile(bill.parts, result, result.size, measure) == in_all(bill, measure)
   }
 
   var counts = List.filled(bill.parts.size, Integer.from_int(0))
-  counts[counts.size - 1] = Integer.from_int(1)
-  prove every measure: Measure {
-    in_pile(bill.parts, counts, counts.size, measure)
-      == in_part(bill.parts, counts.size - 1, measure)
-  } by {
-    empty_pile(bill.parts, counts, counts.size - 1, measure)
+  prove every measure: Measure { in_pile(bill.parts, counts, counts.size, measure) == 0 } by {
+    empty_pile(bill.parts, counts, counts.size, measure)
   }
 
+  add_lines(bill, bill.parts.size, bill.top, Integer.from_int(1), edit counts)
   for at, part in reverse bill.parts {
     invariant every measure: Measure {
-      in_pile(bill.parts, counts, counts.size, measure)
-        == in_part(bill.parts, counts.size - 1, measure)
+      in_pile(bill.parts, counts, counts.size, measure) == in_all(bill, measure)
     }
 
     if part is :assembly(_, lines) { unpack_one(bill, at, lines, edit counts) }
@@ -214,14 +224,14 @@ pub data Totals { tally: Tally, counts: List<Integer> }
 pub fn add_up(bill: Bill) -> Totals {
   // Every figure is exact, overall and for each material, at any depth.
   claim every measure: Measure {
-    measure is :pieces_of(_, _) or result.tally.amount(measure) == in_all(bill.parts, measure)
+    measure is :pieces_of(_, _) or result.tally.amount(measure) == in_all(bill, measure)
   }
 
   // So is each component's count.
   claim result.counts.size == bill.parts.size
   claim every at, part in bill.parts {
     if part is :component(entry) and meaning.has_each_component_once(bill.parts) {
-      result.counts[at].value() == in_all(bill.parts, :pieces_of(entry.supplier, entry.code))
+      result.counts[at].value() == in_all(bill, :pieces_of(entry.supplier, entry.code))
     }
   } by {
     if part is :component(entry) and meaning.has_each_component_once(bill.parts) {

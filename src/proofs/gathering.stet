@@ -3,7 +3,7 @@ part of bills
 
 // The parts so far are as stored, each after all that it holds, and the two maps find them.
 spec fn Builder.is_sound(self, state: State) -> Bool {
-  are_as_stored(@parts, state, @root)
+  are_as_stored(@parts, state, @scope)
     and (every at, part in @parts {
       match part {
         :component(entry) => @components.get((entry.supplier, entry.code)) == at
@@ -24,18 +24,14 @@ spec fn Step.id(self) -> Text {
   }
 }
 
-// Each step is for `root` or something inside it, and `root` is the last to be closed.
-spec fn are_steps_for(steps: [Step], state: State, root: Str) -> Bool {
-  (steps.size == 0 or steps[0].id() == root)
-    and (every step in steps {
-      step.id() == root or state.designs.is_inside(step.id(), root)
-    })
-    and every step in steps {
-      match step {
-        :open(id) => not state.makes_sense() or state.designs.row(id) is not none
-        :close(id, assembly) => state.designs.row(id) == assembly
-      }
+// Each step is for a stored assembly that the scope covers.
+spec fn are_steps_for(steps: [Step], state: State, scope: Scope) -> Bool {
+  (every step in steps { scope.covers(state, step.id()) }) and every step in steps {
+    match step {
+      :open(id) => not state.makes_sense() or state.designs.row(id) is not none
+      :close(id, assembly) => state.designs.row(id) == assembly
     }
+  }
 }
 
 // The steps above an assembly's `close` are all for what's inside it.
@@ -72,24 +68,40 @@ spec fn all_get_added(opened: Set<Text>, steps: [Step], added: Map<Text, Size>) 
 }
 
 // A bill leaves out no component, however deep it is.
-pub proof fn has_every_component(parts: [Part], state: State, root: Str, supplier: Str, code: Str) {
-  require is_bill_for(parts, state, root), state.designs.uses_component(root, supplier, code)
-  claim any at in 0..parts.size { is_component_at(parts, at, supplier, code) }
+pub proof fn has_every_component(bill: Bill, state: State, scope: Scope, supplier: Str, code: Str) {
+  require is_bill_for(bill, state, scope), scope.uses_component(state, supplier, code)
+  claim any at in 0..bill.parts.size { is_component_at(bill.parts, at, supplier, code) }
 
-  designs.passes_inward(state.designs, root, id => any at in 0..parts.size {
-    is_assembly_at(parts, at, id)
-  })
+  parts = bill.parts
+  prove every line in scope.lines {
+    if state.designs.uses_component(line.id, supplier, code) {
+      any at in 0..parts.size { is_component_at(parts, at, supplier, code) }
+    }
+  } by {
+    designs.passes_inward(state.designs, line.id, id => any at in 0..parts.size {
+      is_assembly_at(parts, at, id)
+    })
+  }
 }
 
 // Nor has it a stray one, which would be listed as missing though the total was complete.
-pub proof fn has_no_stray_gap(bill: Bill, state: State, root: Str) {
-  require is_bill_for(bill.parts, state, root), is_fully_declared(bill.parts, bill.parts.size - 1)
+pub proof fn has_no_stray_gap(bill: Bill, state: State, scope: Scope) {
+  require is_bill_for(bill, state, scope), meaning.is_complete(bill)
   claim every part in bill.parts {
     if part is :component(entry) { entry.current is not none }
   }
 
   parts = bill.parts
-  designs.passes_inward(state.designs, root, id => any at in 0..parts.size {
-    is_assembly_at(parts, at, id) and is_fully_declared(parts, at)
-  })
+  prove every line in scope.lines {
+    every part in parts {
+      if part is :component(entry)
+          and state.designs.uses_component(line.id, entry.supplier, entry.code) {
+        entry.current is not none
+      }
+    }
+  } by {
+    designs.passes_inward(state.designs, line.id, id => any at in 0..parts.size {
+      is_assembly_at(parts, at, id) and is_fully_declared(parts, at)
+    })
+  }
 }
