@@ -1,17 +1,23 @@
-// Gathers all that's inside an assembly, with each component's current declaration.
+// Gathers all that's inside some assemblies, with each component's current or pinned declaration.
 part proofs/gathering
 
 import ./access { Designer }
 import ./designs { Assembly, AssemblyLine }
+import ./ledger { Draft }
 import ./meaning { has_each_component_once, is_component_at, is_fully_declared }
 import ./names { Code, ComponentId }
 import ./state { State }
 import ./totals { Bill, Line, Part }
 
-// What's to be totaled.
-pub data Scope { lines: List<AssemblyLine> }
+// What's to be totaled. `pins` has the revision to use for a supplier and a code, if not the
+// latest.
+pub data Scope { lines: List<AssemblyLine>, pins: Map<(Text, Text), Int> = Map() }
 
 pub fn Scope.of_one(id: Code) -> Scope { Scope { lines: [AssemblyLine { id, quantity: 1 }] } }
+
+pub fn Scope.of_draft(draft: Draft) -> Scope {
+  Scope { lines: draft.shipments, pins: ledger.revisions_by_component(draft.pins) }
+}
 
 // Whether the assembly is on one of the lines, or anywhere inside one that is.
 spec fn Scope.covers(self, state: State, id: Str) -> Bool {
@@ -24,7 +30,9 @@ pub spec fn Scope.uses_component(self, state: State, supplier: Str, code: Str) -
 
 // Whether all that it names exists.
 pub spec fn Scope.is_in(self, state: State) -> Bool {
-  every line in @lines { state.designs.row(line.id) is not none }
+  (every line in @lines { state.designs.row(line.id) is not none }) and every key: (Text, Text) {
+    if @pins.get(key) is some(number) { state.catalog.is_revision(key.0, key.1, number) }
+  }
 }
 
 // Whether the bill is the scope's stored assemblies, with nothing dropped, changed or added.
@@ -41,8 +49,10 @@ pub spec fn is_bill_for(bill: Bill, state: State, scope: Scope) -> Bool {
 spec fn are_as_stored(parts: [Part], state: State, scope: Scope) -> Bool {
   every part in parts {
     match part {
-      :component(entry) =>
-        state.catalog.has_entry(entry) and scope.uses_component(state, entry.supplier, entry.code)
+      :component(entry) => state.catalog.has_entry_at(
+        entry,
+        scope.pins.get((entry.supplier, entry.code)),
+      ) and scope.uses_component(state, entry.supplier, entry.code)
       :assembly(id, lines) =>
         state.designs.row(id) is some(stored) and match_lines(parts, lines, stored)
     }
@@ -91,7 +101,8 @@ fn Builder.place_component(edit self, state: State, designer: Designer, id: Comp
 
   if @components.get(id.key()) is some(position) { return position }
 
-  entry = state.catalog.find_for_designer(designer, id) else broken_design(state)
+  pin = @scope.pins.get(id.key())
+  entry = state.catalog.find_for_designer(designer, id, pin) else broken_design(state)
   position = @parts.size
   @parts.push(:component(entry))
   @components[id.key()] = position

@@ -28,7 +28,7 @@ pub fn Catalog.new() -> Catalog { Catalog {} }
 // A component's declarations are numbered from 1.
 pub data Revision { number: Int, declaration: Declaration }
 
-// `current` is none until the component is declared.
+// `current` is none until the component is declared. In a report, it may be a pinned revision.
 pub data Entry { supplier: Text, code: Text, name: Text, current: Revision? }
 
 // Whether this caller is a supplier other than the one named. The claims use this and not
@@ -55,6 +55,15 @@ pub spec fn Catalog.is_latest(self, supplier: Str, code: Str, current: Revision?
 pub spec fn Catalog.has_entry(self, entry: Entry) -> Bool {
   @components.row((entry.supplier, entry.code))?.name == entry.name
     and @is_latest(entry.supplier, entry.code, entry.current)
+}
+
+// The same, but with the pinned revision if there is one.
+pub spec fn Catalog.has_entry_at(self, entry: Entry, pin: Int?) -> Bool {
+  number = pin else return @has_entry(entry)
+  @components.row((entry.supplier, entry.code))?.name == entry.name
+    and entry.current is some(revision)
+    and revision.number == number
+    and @has_revision(entry.supplier, entry.code, revision)
 }
 
 pub spec fn Catalog.is_registered(self, supplier: Str, code: Str) -> Bool {
@@ -93,14 +102,19 @@ pub fn Catalog.find(self, caller: SignedIn<Text>, id: ComponentId) -> Entry? {
   if access.may_see(caller, id.supplier) { @entry(id) } else { none }
 }
 
-// A designer may know of every component.
-pub fn Catalog.find_for_designer(self, _: access.Designer, id: ComponentId) -> Entry? {
-  claim (result is not none) == @is_registered(id.supplier, id.code)
+// A designer may know of every component, and may pin one of its revisions in place of the latest.
+pub fn Catalog.find_for_designer(self, _: access.Designer, id: ComponentId, pin: Int?) -> Entry? {
+  claim (result is not none)
+    == (@is_registered(id.supplier, id.code)
+      and if pin is some(number) { @is_revision(id.supplier, id.code, number) })
   claim if result is some(entry) {
-    entry.supplier == id.supplier and entry.code == id.code and @has_entry(entry)
+    entry.supplier == id.supplier and entry.code == id.code and @has_entry_at(entry, pin)
   }
 
-  @entry(id)
+  number = pin else return @entry(id)
+  declaration = try @declarations.get((id.supplier, id.code, number))
+  latest = try @entry(id)
+  Entry { ..latest, current: Revision { number, declaration } }
 }
 
 fn Catalog.entry(self, id: ComponentId) -> Entry? {

@@ -23,7 +23,8 @@ fn set_up_supplier(name: Str) -> Customer {
     expect designer.put("/assemblies/{outer}", design(level, [(pack, 3)])).status() == 200
   }
 
-  _ = add_report(designer, draft([(pack, 2)], [("{name}/{name}-bottle", 1)]))
+  report = add_report(designer, draft([(pack, 2)], [("{name}/{name}-bottle", 1)]))
+  expect designer.put(report, draft([(pack, 3)], [("{name}/{name}-bottle", 1)])).status() == 200
   Customer { people: [supplier], staff: [designer], staff_only: ["/assemblies/*", "/reports/*"] }
 }
 

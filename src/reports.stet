@@ -6,9 +6,11 @@ import time { Date }
 import server/http { Created, Reply, Request, Response }
 import server/verbs { Verbs }
 import ./access { Designer }
+import ./bills { Scope }
 import ./ledger { Draft, Pins, Report, Shipments }
 import ./paging { PageReply, Paging }
-import ./state { database }
+import ./state { State, database }
+import ./summaries { Summary }
 
 pub fn add_routes(edit router: http.Router<Text>) {
   router.read("GET /reports", list)
@@ -21,6 +23,7 @@ pub fn add_routes(edit router: http.Router<Text>) {
   })
 
   router.write("DELETE /reports/:id", delete)
+  router.with(summaries.limits, group => group.read("GET /reports/:id/totals", show_totals))
 }
 
 type Status = draft | filed
@@ -88,4 +91,16 @@ fn delete(designer: Designer, request: Request, id: Str) -> Response {
     state.ledger.remove(id)
     http.empty(204)
   })
+}
+
+data TotalsReply is Json { heading: Flat<Heading>, summary: Flat<Summary> }
+
+fn totals_reply(state: State, designer: Designer, id: Str) -> TotalsReply {
+  report = error.found(state.ledger.find(designer, id))
+  summary = summaries.summary_of(bills.bill_of(state, designer, Scope.of_draft(report.contents)))
+  TotalsReply { heading: Flat(heading_of(id, report)), summary: Flat(summary) }
+}
+
+fn show_totals(designer: Designer, request: Request, id: Str) -> Response {
+  database.read(request, state => http.json_of(200, totals_reply(state, designer, id)))
 }

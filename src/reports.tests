@@ -1,6 +1,8 @@
 import tasks
 import server/scenarios { power_loss, start }
-import ./helpers { add_assembly, add_report, declare, draft, put_component, signed_in, with_server }
+import ./helpers {
+  add_assembly, add_report, declare, draft, figures_at, put_component, signed_in, with_server,
+}
 
 with scenarios
 
@@ -119,5 +121,50 @@ test "when one designer deletes a pallet as another ships it, only one succeeds"
     }))
 
     expect statuses == [204, 422] or statuses == [409, 201]
+  })
+}
+
+fn totals_of(report: Str) -> scenarios.Reply { signed_in("dana").get("{report}/totals") }
+
+test "a draft's totals cover all of its shipments, and follow the declarations that it doesn't pin" {
+  with_server(() => {
+    (goods, dana) = (set_up(), signed_in("dana"))
+    report = add_report(dana, goods.year())
+    partial = totals_of(report)
+    expect partial.text_at("status") == "draft" and partial.json_at("filed_at") == "null"
+    expect not partial.contains("shipments") and not partial.contains("pins")
+    expect partial.json_at("complete") == "false" and partial.json_at("total") == "null"
+    expect partial.json_at("missing")
+      == `[{"supplier":"bolt","code":"base","name":"A part","count":"10","revision":null}]`
+    expect figures_at(partial, "declared_so_far") == "343250 124240.3 36.20"
+
+    declare("bolt/base", ["wood 20000 0"])
+    whole = totals_of(report)
+    expect figures_at(whole, "total") == "543250 124240.3 22.87"
+    expect whole.int_at("components.size") == 5 and whole.text_at("components.3.code") == "film"
+    expect whole.text_at("components.3.count") == "2317"
+
+    declare("acme/bottle", ["PET 18.9 100"])
+    expect figures_at(totals_of(report), "total") == "523886.8 278540.8 53.17"
+    expect dana.put(report, goods.year([("acme/bottle", 1)])).status() == 200
+    expect totals_of(report).body == whole.body and whole.int_at("components.0.revision") == 1
+
+    own = totals_of("/assemblies/{goods.pack}")
+    expect figures_at(own, "total") == "135.4 118.4 87.44"
+    expect own.int_at("components.0.revision") == 2 and not own.contains("levels")
+  })
+}
+
+test "a report can be for one day and a billion packs, and a pin on something unshipped is idle" {
+  with_server(() => {
+    (goods, dana) = (set_up(), signed_in("dana"))
+    declare("acme/bottle", ["PET 18.9 100"])
+    sent = draft([(goods.pack, 1_000_000_000)], [("bolt/tray", 1)])
+    report = add_report(dana, sent.replace("-01-01", "-06-30").replace("-12-31", "-06-30"))
+    reply = totals_of(report)
+    expect figures_at(reply, "total") == "135400000000 118400000000 87.44"
+    expect reply.text_at("last_day") == "2026-06-30" and not reply.contains("tray")
+
+    expect dana.delete(report).status() == 204 and totals_of(report).status() == 404
   })
 }

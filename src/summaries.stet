@@ -1,4 +1,4 @@
-// The route for an assembly's totals.
+// A bill's totals as they're shown, and the route for an assembly's.
 part proofs/missing
 
 import error
@@ -16,24 +16,24 @@ import ./names { Code }
 import ./state { State, database }
 import ./totals { Bill, Tally, Totals }
 
+// This is enough for a design that uses a supplier's whole quota, with no two materials alike. Its
+// reply is over 100 MB, and copying that out of the read counts against `cpu`.
+pub const limits = http.Options { memory: 1 << 30, cpu: 1s }
+
 pub fn add_routes(edit router: http.Router<Text>) {
-  // This is enough for a design that uses a supplier's whole quota, with no two materials alike.
-  // Its reply is over 100 MB, and copying that out of the read counts against `cpu`.
-  router.with(http.Options { memory: 1 << 30, cpu: 1s }, group => {
-    group.read("GET /assemblies/:id/totals", show)
-  })
+  router.with(limits, group => group.read("GET /assemblies/:id/totals", show))
 }
 
-data MaterialFigures { material: Text, figures: Flat<Figures> }
-data Breakdown { overall: Flat<Figures>, materials: List<MaterialFigures> }
+pub data MaterialFigures { material: Text, figures: Flat<Figures> }
+pub data Breakdown { overall: Flat<Figures>, materials: List<MaterialFigures> }
 
 // `revision` is the declaration that was used, and is none if there isn't one yet.
-data Use { supplier: Text, code: Text, name: Text, count: Text, revision: Int? }
-Use is Json { writes_null = true }
+pub data Use { supplier: Text, code: Text, name: Text, count: Text, revision: Int? }
+pub Use is Json { writes_null = true }
 
 // An incomplete summary has no `total`, so a client that ignores `complete` still can't take part
 // of the weight for all of it.
-data Summary {
+pub data Summary {
   complete: Bool,
   total: Breakdown?,
   declared_so_far: Breakdown?,
@@ -41,7 +41,7 @@ data Summary {
   components: List<Use>,
 }
 
-Summary is Json { writes_null = true }
+pub Summary is Json { writes_null = true }
 
 data TotalsReply is Json { id: Text, name: Text, level: Level, summary: Flat<Summary> }
 
@@ -83,7 +83,7 @@ spec fn are_uses_of(uses: [Use], bill: Bill) -> Bool {
 
 // There's a total just when everything inside has been declared. Otherwise the figures are there
 // under the other name.
-spec fn Summary.is_of(self, bill: Bill) -> Bool {
+pub spec fn Summary.is_of(self, bill: Bill) -> Bool {
   (shown, absent) = if @complete { (@total, @declared_so_far) } else { (@declared_so_far, @total) }
   @complete == meaning.is_complete(bill)
     and shown is some(breakdown)
@@ -176,7 +176,7 @@ fn uses_in(bill: Bill, totals: Totals) -> List<Use> {
   uses
 }
 
-fn summary_of(bill: Bill) -> Summary {
+pub fn summary_of(bill: Bill) -> Summary {
   proved require meaning.has_each_component_once(bill.parts)
   claim result.is_of(bill)
 
