@@ -16,7 +16,8 @@ pub data Scope { lines: List<AssemblyLine>, pins: Map<(Text, Text), Int> = Map()
 pub fn Scope.of_one(id: Code) -> Scope { Scope { lines: [AssemblyLine { id, quantity: 1 }] } }
 
 pub fn Scope.of_draft(draft: Draft) -> Scope {
-  Scope { lines: draft.shipments, pins: ledger.revisions_by_component(draft.pins) }
+  pins = Map.of(draft.pins, pin => (pin.id().key(), pin.revision))
+  Scope { lines: draft.shipments, pins }
 }
 
 // Whether the assembly is on one of the lines, or anywhere inside one that is.

@@ -15,16 +15,9 @@ pub data Pin is Json { supplier: Code, code: Code, revision: Int }
 
 pub fn Pin.id(self) -> ComponentId { ComponentId { supplier: @supplier, code: @code } }
 
-// Each pinned component's revision, by its supplier and code.
-pub fn revisions_by_component(pins: [Pin]) -> Map<(Text, Text), Int> {
-  Map.of(pins, pin => (pin.id().key(), pin.revision))
-}
-
 pub type Shipments = List<AssemblyLine> where 1 <= it.size <= 2000, "must have 1 to 2,000 lines"
 
-pub type Pins = List<Pin>
-  where it.size <= 2000 and revisions_by_component(it).size == it.size,
-    "must have at most 2,000 lines, and each component once"
+pub type Pins = List<Pin> where it.size <= 2000, "must have at most 2,000 lines"
 
 // What a designer writes. The days are only labels.
 pub data Draft {
@@ -66,10 +59,11 @@ pub fn Ledger.new() -> Ledger { Ledger {} }
 
 pub spec fn Ledger.row(self, id: Str) -> Report? { @reports.row(id) }
 
-// Whether all that it ships and pins exists.
+// Whether all that it ships and pins exists, and no component is pinned twice.
 pub spec fn Draft.makes_sense(self, designs: Designs, catalog: Catalog) -> Bool {
   (every line in @shipments { designs.row(line.id) is not none })
     and every pin in @pins { catalog.is_revision(pin.supplier, pin.code, pin.revision) }
+    and @pins.all_distinct(pin => (pin.supplier, pin.code))
 }
 
 // The first half of rule 9 of NOTES.md.
@@ -87,11 +81,23 @@ pub fn Ledger.list(self, _: Designer, paging: Paging) -> store.Page<(Text, Repor
   @reports.all().page<(Text, Report)>(paging.from, paging.limit, (id, row) => (id, row))
 }
 
-// Fails with a 422 that names the first line that the draft can't have.
+fn check_repeats(pins: [Pin]) {
+  claim succeeds == pins.all_distinct(pin => (pin.supplier, pin.code))
+
+  var pinned = Set<(Text, Text)>()
+  for at, pin in pins {
+    if not pinned.add(pin.id().key()) {
+      fail error.with_field(error.bad_request("is pinned twice"), "pins[{at}]")
+    }
+  }
+}
+
+// Fails with an error that names the first line that the draft can't have.
 fn Draft.check_lines(self, tx: Tx, designs: Designs, catalog: Catalog) {
   claim if succeeds { @makes_sense(designs, catalog) }
   claim if tx.role == access.designer_role and @makes_sense(designs, catalog) { succeeds }
 
+  check_repeats(@pins)
   for at, line in @shipments {
     if not designs.has(tx, line.id) {
       unknown = error.new(422, "isn't an assembly", code: "unknown_assembly")

@@ -70,6 +70,10 @@ test "a bad draft is refused, and stores nothing" {
       expect dana.post("/reports", bad).status() == 400
     }
 
+    twice = goods.year([("acme/bottle", 1), ("acme/bottle", 9)])
+    expect dana.post("/reports", twice).status() == 400
+    expect dana.post("/reports", twice).text_at("field") == "pins[1]"
+
     for id in ["acme/bottle", "acme/nothing", "bolt/base", "nobody/bottle"] {
       for revision in [0, 3] {
         no_revision = dana.post("/reports", goods.year([(id, revision)]))
