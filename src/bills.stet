@@ -54,8 +54,9 @@ spec fn are_as_stored(parts: [Part], state: State, scope: Scope) -> Bool {
         entry,
         scope.pins.get((entry.supplier, entry.code)),
       ) and scope.uses_component(state, entry.supplier, entry.code)
-      :assembly(id, lines) =>
-        state.designs.row(id) is some(stored) and match_lines(parts, lines, stored)
+      :assembly(id, level, lines) => state.designs.row(id) is some(stored)
+        and stored.level == level
+        and match_lines(parts, lines, stored)
     }
   }
 }
@@ -75,7 +76,7 @@ spec fn match_lines(parts: [Part], lines: [Line], stored: Assembly) -> Bool {
 }
 
 spec fn is_assembly_at(parts: [Part], at: Int, id: Str) -> Bool {
-  parts.get(at) is some(:assembly(its_id, _)) and its_id == id
+  parts.get(at) is some(:assembly(its_id, _, _)) and its_id == id
 }
 
 // The scope's parts so far, and the position of each.
@@ -146,7 +147,7 @@ fn Builder.add_assembly(edit self, state: State, designer: Designer, id: Str, as
 
   prove match_lines(@parts, lines, assembly)
   @assemblies[id] = @parts.size
-  @parts.push(:assembly(id, lines))
+  @parts.push(:assembly(id, assembly.level, lines))
 }
 
 type Step = open(Text) | close(Text, Assembly)

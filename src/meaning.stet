@@ -1,5 +1,6 @@
 // What a total means, written from the spec's words. Only claims use this, and it's never built.
 import ./catalog { Entry }
+import ./designs { Level }
 import ./materials { Material }
 import ./totals { Bill, Line, Part }
 
@@ -45,29 +46,48 @@ pub spec fn in_component(entry: Entry, measure: Measure) -> Int {
   }
 }
 
-// How much there is in one of the part at `at`.
-pub spec fn in_part(parts: [Part], at: Int, measure: Measure) -> Int {
+// How much there is in one of the part at `at`, at one level or, with none, at all of them.
+pub spec fn in_part(parts: [Part], at: Int, level: Level?, measure: Measure) -> Int {
   decreases (at, 1, 0)
 
   if not (0 <= at < parts.size) { return 0 }
   match parts[at] {
     :component(entry) => in_component(entry, measure)
-    :assembly(_, lines) => in_lines(parts, at, lines, measure)
+    :assembly(_, _, lines) => in_lines(parts, at, lines, level, measure)
   }
 }
 
+// A piece counts at the level of the assembly that directly lists it, which is the part at `at`.
+// A line for another assembly is always followed, since that may list pieces at any level.
+pub spec fn counts_toward(parts: [Part], at: Int, line: Line, level: Level?) -> Bool {
+  level is none
+    or parts.get(line.part) is some(:assembly(_, _, _))
+    or (parts.get(at) is some(:assembly(_, lister, _)) and level == lister)
+}
+
 // Each line adds its part's amount, times its quantity. A Bill's lines all point before `at`.
-pub spec fn in_lines(parts: [Part], at: Int, lines: [Line], measure: Measure) -> Int {
+pub spec fn in_lines(
+  parts: [Part],
+  at: Int,
+  lines: [Line],
+  level: Level?,
+  measure: Measure,
+) -> Int {
   decreases (at, 0, lines.size)
 
   line = lines.last() else return 0
-  in_last = if line.part < at { line.quantity * in_part(parts, line.part, measure) } else { 0 }
-  in_lines(parts, at, lines[..lines.size - 1], measure) + in_last
+  in_last = if line.part < at and counts_toward(parts, at, line, level) {
+    line.quantity * in_part(parts, line.part, level, measure)
+  } else {
+    0
+  }
+
+  in_lines(parts, at, lines[..lines.size - 1], level, measure) + in_last
 }
 
 // How much there is in the whole bill, whose top lines come after all of its parts.
-pub spec fn in_all(bill: Bill, measure: Measure) -> Int {
-  in_lines(bill.parts, bill.parts.size, bill.top, measure)
+pub spec fn in_all(bill: Bill, level: Level?, measure: Measure) -> Int {
+  in_lines(bill.parts, bill.parts.size, bill.top, level, measure)
 }
 
 pub spec fn has_each_component_once(parts: [Part]) -> Bool {
@@ -91,7 +111,7 @@ pub spec fn is_fully_declared(parts: [Part], at: Int) -> Bool {
   if not (0 <= at < parts.size) { return true }
   match parts[at] {
     :component(entry) => entry.current is not none
-    :assembly(_, lines) => every line in lines {
+    :assembly(_, _, lines) => every line in lines {
       line.part >= at or is_fully_declared(parts, line.part)
     }
   }
@@ -104,17 +124,18 @@ pub spec fn is_complete(bill: Bill) -> Bool {
 // No undeclared component can hide from the count of undeclared pieces, however deep it is.
 pub proof fn gaps_are_counted(bill: Bill, at: Int) {
   require 0 <= at < bill.parts.size
-  claim in_part(bill.parts, at, :undeclared_pieces) >= 0
-  claim (in_part(bill.parts, at, :undeclared_pieces) == 0) == is_fully_declared(bill.parts, at)
+  claim in_part(bill.parts, at, none, :undeclared_pieces) >= 0
+  claim (in_part(bill.parts, at, none, :undeclared_pieces) == 0)
+    == is_fully_declared(bill.parts, at)
   decreases (at, 1, 0)
 
-  if bill.parts[at] is :assembly(_, lines) { gaps_in_lines_are_counted(bill, at, lines) }
+  if bill.parts[at] is :assembly(_, _, lines) { gaps_in_lines_are_counted(bill, at, lines) }
 }
 
 pub proof fn gaps_in_lines_are_counted(bill: Bill, at: Int, lines: [Line]) {
-  require 0 <= at < bill.parts.size, every line in lines { line.part < at }
-  claim in_lines(bill.parts, at, lines, :undeclared_pieces) >= 0
-  claim (in_lines(bill.parts, at, lines, :undeclared_pieces) == 0)
+  require 0 <= at <= bill.parts.size, every line in lines { line.part < at }
+  claim in_lines(bill.parts, at, lines, none, :undeclared_pieces) >= 0
+  claim (in_lines(bill.parts, at, lines, none, :undeclared_pieces) == 0)
     == every line in lines { is_fully_declared(bill.parts, line.part) }
   decreases (at, 0, lines.size)
 
@@ -137,12 +158,12 @@ pub proof fn gap_is_a_component(parts: [Part], at: Int) {
 }
 
 // Nothing is ever more than wholly recycled, or less than not at all.
-pub proof fn recycled_is_within_weight(parts: [Part], at: Int, name: Text?) {
-  claim 0 <= in_part(parts, at, :recycled(name)) <= in_part(parts, at, :weight(name))
+pub proof fn recycled_is_within_weight(parts: [Part], at: Int, level: Level?, name: Text?) {
+  claim 0 <= in_part(parts, at, level, :recycled(name)) <= in_part(parts, at, level, :weight(name))
   decreases (at, 1, 0)
 
-  if 0 <= at < parts.size and parts[at] is :assembly(_, lines) {
-    recycled_in_lines_is_within_weight(parts, at, lines, name)
+  if 0 <= at < parts.size and parts[at] is :assembly(_, _, lines) {
+    recycled_in_lines_is_within_weight(parts, at, lines, level, name)
   }
 }
 
@@ -150,17 +171,18 @@ pub proof fn recycled_in_lines_is_within_weight(
   parts: [Part],
   at: Int,
   lines: [Line],
+  level: Level?,
   name: Text?,
 ) {
   require at >= 0
   claim 0
-    <= in_lines(parts, at, lines, :recycled(name))
-    <= in_lines(parts, at, lines, :weight(name))
+    <= in_lines(parts, at, lines, level, :recycled(name))
+    <= in_lines(parts, at, lines, level, :weight(name))
   decreases (at, 0, lines.size)
 
   if lines.last() is some(line) {
     // This is the same induction as for gaps.
-    if line.part < at { recycled_is_within_weight(parts, line.part, name) }
-    recycled_in_lines_is_within_weight(parts, at, lines[..lines.size - 1], name)
+    if line.part < at { recycled_is_within_weight(parts, line.part, level, name) }
+    recycled_in_lines_is_within_weight(parts, at, lines[..lines.size - 1], level, name)
   }
 }

@@ -97,7 +97,8 @@ data TotalsReply is Json { heading: Flat<Heading>, summary: Flat<Summary> }
 
 fn totals_reply(state: State, designer: Designer, id: Str) -> TotalsReply {
   report = error.found(state.ledger.find(designer, id))
-  summary = summaries.summary_of(bills.bill_of(state, designer, Scope.of_draft(report.contents)))
+  bill = bills.bill_of(state, designer, Scope.of_draft(report.contents))
+  summary = summaries.summary_of(bill, by_level: true)
   TotalsReply { heading: Flat(heading_of(id, report)), summary: Flat(summary) }
 }
 

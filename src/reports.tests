@@ -141,10 +141,22 @@ test "a draft's totals cover all of its shipments, and follow the declarations t
     expect partial.json_at("missing")
       == `[{"supplier":"bolt","code":"base","name":"A part","count":"10","revision":null}]`
     expect figures_at(partial, "declared_so_far") == "343250 124240.3 36.20"
+    expect figures_at(partial, "declared_so_far.levels.2") == "3000 1500 50.00"
 
     declare("bolt/base", ["wood 20000 0"])
     whole = totals_of(report)
     expect figures_at(whole, "total") == "543250 124240.3 22.87"
+    expect figures_at(whole, "total.levels.0") == "292465 84512.3 28.90"
+    expect figures_at(whole, "total.levels.1") == "47785 38228 80.00"
+    expect figures_at(whole, "total.levels.2") == "203000 1500 0.74"
+    for (path, grams) in [
+      ("total.materials.2", "23170"),
+      ("total.levels.0.materials.1", "20170"),
+      ("total.levels.2.materials.0", "3000"),
+    ] {
+      expect whole.text_at("{path}.material") == "ldpe" and whole.text_at("{path}.grams") == grams
+    }
+
     expect whole.int_at("components.size") == 5 and whole.text_at("components.3.code") == "film"
     expect whole.text_at("components.3.count") == "2317"
 
@@ -167,6 +179,12 @@ test "a report can be for one day and a billion packs, and a pin on something un
     report = add_report(dana, sent.replace("-01-01", "-06-30").replace("-12-31", "-06-30"))
     reply = totals_of(report)
     expect figures_at(reply, "total") == "135400000000 118400000000 87.44"
+    expect figures_at(reply, "total.levels.0") == "135400000000 118400000000 87.44"
+    expect reply.int_at("total.levels.size") == 3
+      and reply.text_at("total.levels.0.level") == "pack"
+    empty = `"grams":"0","recycled_grams":"0","recycled_percent":null,"materials":[]`
+    expect reply.json_at("total.levels.1") == "\{\"level\":\"case\",{empty}}"
+    expect reply.json_at("total.levels.2") == "\{\"level\":\"pallet\",{empty}}"
     expect reply.text_at("last_day") == "2026-06-30" and not reply.contains("tray")
 
     expect dana.delete(report).status() == 204 and totals_of(report).status() == 404

@@ -26,6 +26,10 @@ pub fn add_routes(edit router: http.Router<Text>) {
 
 pub data MaterialFigures { material: Text, figures: Flat<Figures> }
 pub data Breakdown { overall: Flat<Figures>, materials: List<MaterialFigures> }
+pub data LevelBreakdown { level: Level, breakdown: Flat<Breakdown> }
+
+// Only a report has `levels`.
+pub data Total is Json { breakdown: Flat<Breakdown>, levels: List<LevelBreakdown>? }
 
 // `revision` is the declaration that was used, and is none if there isn't one yet.
 pub data Use { supplier: Text, code: Text, name: Text, count: Text, revision: Int? }
@@ -35,8 +39,8 @@ pub Use is Json { writes_null = true }
 // of the weight for all of it.
 pub data Summary {
   complete: Bool,
-  total: Breakdown?,
-  declared_so_far: Breakdown?,
+  total: Total?,
+  declared_so_far: Total?,
   missing: List<Use>,
   components: List<Use>,
 }
@@ -45,19 +49,36 @@ pub Summary is Json { writes_null = true }
 
 data TotalsReply is Json { id: Text, name: Text, level: Level, summary: Flat<Summary> }
 
-// Whether these are the exact figures of one material in the parts or, with none, of all.
-spec fn are_figures_of(figures: Flat<Figures>, bill: Bill, material: Text?) -> Bool {
-  figures.value.show(in_all(bill, :weight(material)), in_all(bill, :recycled(material)))
+// Whether these are the exact figures of one material at a level or, with none, of all.
+spec fn are_figures_of(figures: Flat<Figures>, bill: Bill, level: Level?, material: Text?) -> Bool {
+  figures.value.show(
+    in_all(bill, level, :weight(material)),
+    in_all(bill, level, :recycled(material)),
+  )
 }
 
 // Whether every figure is exact, and each material that weighs anything is listed once.
-spec fn Breakdown.is_of(self, bill: Bill) -> Bool {
-  are_figures_of(@overall, bill, none)
-    and (every each in @materials { are_figures_of(each.figures, bill, each.material) })
+spec fn Breakdown.is_of(self, bill: Bill, level: Level?) -> Bool {
+  are_figures_of(@overall, bill, level, none)
+    and (every each in @materials { are_figures_of(each.figures, bill, level, each.material) })
     and @materials.all_distinct(each => each.material)
     and every name: Text {
-      in_all(bill, :weight(name)) == 0 or any each in @materials { each.material == name }
+      in_all(bill, level, :weight(name)) == 0 or any each in @materials { each.material == name }
     }
+}
+
+spec fn are_levels_of(levels: [LevelBreakdown], bill: Bill) -> Bool {
+  levels.size == 3
+    and levels[0].level is :pack
+    and levels[1].level is :case
+    and levels[2].level is :pallet
+    and every each in levels { each.breakdown.value.is_of(bill, each.level) }
+}
+
+spec fn Total.is_of(self, bill: Bill, by_level: Bool) -> Bool {
+  @breakdown.value.is_of(bill, none)
+    and (@levels is not none) == by_level
+    and if @levels is some(levels) { are_levels_of(levels, bill) }
 }
 
 spec fn Use.is_of(self, entry: Entry, bill: Bill) -> Bool {
@@ -65,7 +86,7 @@ spec fn Use.is_of(self, entry: Entry, bill: Bill) -> Bool {
     and @code == entry.code
     and @name == entry.name
     and @revision == entry.current?.number
-    and @count == signed_decimal(in_all(bill, :pieces_of(entry.supplier, entry.code)))
+    and @count == signed_decimal(in_all(bill, none, :pieces_of(entry.supplier, entry.code)))
 }
 
 // Whether the list has each of the components once, and nothing else.
@@ -83,27 +104,27 @@ spec fn are_uses_of(uses: [Use], bill: Bill) -> Bool {
 
 // There's a total just when everything inside has been declared. Otherwise the figures are there
 // under the other name.
-pub spec fn Summary.is_of(self, bill: Bill) -> Bool {
+pub spec fn Summary.is_of(self, bill: Bill, by_level: Bool) -> Bool {
   (shown, absent) = if @complete { (@total, @declared_so_far) } else { (@declared_so_far, @total) }
   @complete == meaning.is_complete(bill)
-    and shown is some(breakdown)
-    and breakdown.is_of(bill)
+    and shown is some(total)
+    and total.is_of(bill, by_level)
     and absent is none
     and are_uses_of(@components, bill)
     and @missing == @components.filter(use => use.revision is none)
 }
 
-fn breakdown_of(bill: Bill, tally: Tally) -> Breakdown {
+fn breakdown_of(bill: Bill, level: Level?, tally: Tally) -> Breakdown {
   proved require every measure: meaning.Measure {
-    measure is :pieces_of(_, _) or tally.amount(measure) == in_all(bill, measure)
+    measure is :pieces_of(_, _) or tally.amount(measure) == in_all(bill, level, measure)
   }
 
-  claim result.is_of(bill)
+  claim result.is_of(bill, level)
 
   prove every name: Text? {
     0 <= tally.amount(:recycled(name)) <= tally.amount(:weight(name))
   } by {
-    meaning.recycled_in_lines_is_within_weight(bill.parts, bill.parts.size, bill.top, name)
+    meaning.recycled_in_lines_is_within_weight(bill.parts, bill.parts.size, bill.top, level, name)
   }
 
   Breakdown { overall: Flat(figures_of(tally.overall)), materials: material_figures(tally) }
@@ -140,7 +161,7 @@ fn uses_in(bill: Bill, totals: Totals) -> List<Use> {
   proved require meaning.has_each_component_once(bill.parts), totals.counts.size == bill.parts.size
   proved require every at, part in bill.parts {
     if part is :component(entry) {
-      totals.counts[at].value() == in_all(bill, :pieces_of(entry.supplier, entry.code))
+      totals.counts[at].value() == in_all(bill, none, :pieces_of(entry.supplier, entry.code))
     }
   }
 
@@ -176,19 +197,29 @@ fn uses_in(bill: Bill, totals: Totals) -> List<Use> {
   uses
 }
 
-pub fn summary_of(bill: Bill) -> Summary {
+fn levels_of(bill: Bill) -> List<LevelBreakdown> {
+  claim are_levels_of(result, bill)
+
+  Level.all.map(level => {
+    breakdown = breakdown_of(bill, level, totals.add_up(bill, level).tally)
+    LevelBreakdown { level, breakdown: Flat(breakdown) }
+  })
+}
+
+pub fn summary_of(bill: Bill, by_level: Bool) -> Summary {
   proved require meaning.has_each_component_once(bill.parts)
-  claim result.is_of(bill)
+  claim result.is_of(bill, by_level)
 
   proof meaning.gaps_in_lines_are_counted(bill, bill.parts.size, bill.top)
   sums = totals.add_up(bill)
   components = uses_in(bill, sums)
   missing = components.filter(each => each.revision is none)
-  breakdown = breakdown_of(bill, sums.tally)
+  levels = if by_level { some(levels_of(bill)) } else { none }
+  total = Total { breakdown: Flat(breakdown_of(bill, none, sums.tally)), levels }
   if sums.tally.undeclared.is_zero() {
-    Summary { complete: true, total: breakdown, declared_so_far: none, missing, components }
+    Summary { complete: true, total, declared_so_far: none, missing, components }
   } else {
-    Summary { complete: false, total: none, declared_so_far: breakdown, missing, components }
+    Summary { complete: false, total: none, declared_so_far: total, missing, components }
   }
 }
 
@@ -196,7 +227,7 @@ fn reply_for(state: State, designer: Designer, id: Code) -> TotalsReply {
   claim fails == (state.designs.row(id) is none)
   claim if succeeds {
     any bill: Bill {
-      bills.is_bill_for(bill, state, Scope.of_one(id)) and result.summary.value.is_of(bill)
+      bills.is_bill_for(bill, state, Scope.of_one(id)) and result.summary.value.is_of(bill, false)
     }
   }
 
@@ -219,8 +250,8 @@ fn reply_for(state: State, designer: Designer, id: Code) -> TotalsReply {
   assembly = error.found(state.designs.find(designer, id))
   scope = Scope.of_one(id)
   bill = bills.bill_of(state, designer, scope)
-  summary = summary_of(bill)
-  proof missing_are_the_undeclared(summary, bill, state, scope)
+  summary = summary_of(bill, by_level: false)
+  proof missing_are_the_undeclared(summary, bill, false, state, scope)
   TotalsReply { id, name: assembly.name, level: assembly.level, summary: Flat(summary) }
 }
 

@@ -2,20 +2,20 @@
 // nothing overflows.
 import big { Integer }
 import ./catalog { Entry }
-import ./designs { Quantity }
+import ./designs { Level, Quantity }
 import ./materials { Material }
 import ./meaning { Measure, in_all, in_component, in_lines, in_material, in_part }
 
 // `part` is a position in the same Bill.
 pub data Line { part: Size, quantity: Quantity }
-pub type Part = component(Entry) | assembly(id: Text, lines: List<Line>)
+pub type Part = component(Entry) | assembly(id: Text, level: Level, lines: List<Line>)
 
 // The assemblies in `top`, and all that's inside them. Each part is listed once, after everything
 // that it holds.
 pub data Bill { parts: List<Part>, top: List<Line> }
-  where (every line in top { parts.get(line.part) is some(:assembly(_, _)) })
+  where (every line in top { parts.get(line.part) is some(:assembly(_, _, _)) })
     and every at, part in parts {
-      if part is :assembly(_, lines) {
+      if part is :assembly(_, _, lines) {
         every line in lines { line.part < at }
       }
     }
@@ -90,10 +90,16 @@ fn Tally.add_component(edit self, entry: Entry, count: Integer) {
 }
 
 // How much there is in a pile that has `counts[i]` of each part before `end`.
-spec fn in_pile(parts: [Part], counts: [Integer], end: Int, measure: Measure) -> Int {
+spec fn in_pile(
+  parts: [Part],
+  counts: [Integer],
+  end: Int,
+  level: Level?,
+  measure: Measure,
+) -> Int {
   if not (0 < end <= counts.size) { return 0 }
-  in_pile(parts, counts, end - 1, measure)
-    + counts[end - 1].value() * in_part(parts, end - 1, measure)
+  in_pile(parts, counts, end - 1, level, measure)
+    + counts[end - 1].value() * in_part(parts, end - 1, level, measure)
 }
 
 proof fn pile_after_edit(
@@ -102,117 +108,138 @@ proof fn pile_after_edit(
   b: [Integer],
   at: Int,
   end: Int,
+  level: Level?,
   measure: Measure,
 ) {
   require a.size == b.size, 0 <= at < a.size, 0 <= end <= a.size
   require every i in 0..a.size { i == at or a[i].value() == b[i].value() }
-  claim in_pile(parts, b, end, measure)
-    == in_pile(parts, a, end, measure)
+  claim in_pile(parts, b, end, level, measure)
+    == in_pile(parts, a, end, level, measure)
       + if at < end {
-        (b[at].value() - a[at].value()) * in_part(parts, at, measure)
+        (b[at].value() - a[at].value()) * in_part(parts, at, level, measure)
       } else {
         0
       }
 
-  if end > 0 { pile_after_edit(parts, a, b, at, end - 1, measure) }
+  if end > 0 { pile_after_edit(parts, a, b, at, end - 1, level, measure) }
 }
 
-proof fn empty_pile(parts: [Part], counts: [Integer], end: Int, measure: Measure) {
+proof fn empty_pile(parts: [Part], counts: [Integer], end: Int, level: Level?, measure: Measure) {
   require 0 <= end <= counts.size, every i in 0..end { counts[i].value() == 0 }
-  claim in_pile(parts, counts, end, measure) == 0
+  claim in_pile(parts, counts, end, level, measure) == 0
 
-  if end > 0 { empty_pile(parts, counts, end - 1, measure) }
+  if end > 0 { empty_pile(parts, counts, end - 1, level, measure) }
 }
 
 // Once a pile has no assemblies left, all of a component's pieces are at its one position.
-proof fn pieces_in_pile(parts: [Part], counts: [Integer], at: Int, entry: Entry, end: Int) {
+proof fn pieces_in_pile(
+  parts: [Part],
+  counts: [Integer],
+  at: Int,
+  entry: Entry,
+  end: Int,
+  level: Level?,
+) {
   require 0 <= end <= counts.size == parts.size,
     parts.get(at) is some(:component(its)) and its == entry
   require meaning.has_each_component_once(parts)
   require every i, part in parts { part is :component(_) or counts[i].value() == 0 }
-  claim in_pile(parts, counts, end, :pieces_of(entry.supplier, entry.code))
+  claim in_pile(parts, counts, end, level, :pieces_of(entry.supplier, entry.code))
     == if at < end { counts[at].value() } else { 0 }
 
-  if end > 0 { pieces_in_pile(parts, counts, at, entry, end - 1) }
+  if end > 0 { pieces_in_pile(parts, counts, at, entry, end - 1, level) }
 }
 
 // Adds to the pile what these lines hold, for each copy of whatever has them, which is at `at`.
-fn add_lines(bill: Bill, at: Size, lines: [Line], copies: Integer, edit counts: List<Integer>) {
+fn add_lines(
+  bill: Bill,
+  at: Size,
+  lines: [Line],
+  copies: Integer,
+  level: Level?,
+  edit counts: List<Integer>,
+) {
   proved require at <= counts.size == bill.parts.size, every line in lines { line.part < at }
   claim counts.size == bill.parts.size
   claim every i in at..counts.size { counts[i].value() == (old counts)[i].value() }
   claim every measure: Measure {
-    in_pile(bill.parts, counts, counts.size, measure)
-      == in_pile(bill.parts, old counts, counts.size, measure)
-        + copies.value() * in_lines(bill.parts, at, lines, measure)
+    in_pile(bill.parts, counts, counts.size, level, measure)
+      == in_pile(bill.parts, old counts, counts.size, level, measure)
+        + copies.value() * in_lines(bill.parts, at, lines, level, measure)
   }
 
   spec parts = bill.parts
+  keeps_pieces =
+    level is none or (bill.parts.get(at) is some(:assembly(_, own, _)) and level == own)
   for done, line in lines {
     invariant every i in at..counts.size { counts[i].value() == (old counts)[i].value() }
     invariant every measure: Measure {
-      in_pile(parts, counts, parts.size, measure)
-        == in_pile(parts, old counts, parts.size, measure)
-          + copies.value() * in_lines(parts, at, lines[..done], measure)
+      in_pile(parts, counts, parts.size, level, measure)
+        == in_pile(parts, old counts, parts.size, level, measure)
+          + copies.value() * in_lines(parts, at, lines[..done], level, measure)
     }
+
+    if not keeps_pieces and bill.parts[line.part] is :component(_) { continue }
 
     spec before = counts
     counts[line.part] = counts[line.part].add(copies.mul_int(line.quantity))
     prove every measure: Measure {
-      in_pile(parts, counts, parts.size, measure)
-        == in_pile(parts, before, parts.size, measure)
-          + copies.value() * (line.quantity * in_part(parts, line.part, measure))
+      in_pile(parts, counts, parts.size, level, measure)
+        == in_pile(parts, before, parts.size, level, measure)
+          + copies.value() * (line.quantity * in_part(parts, line.part, level, measure))
     } by {
-      pile_after_edit(parts, before, counts, line.part, parts.size, measure)
+      pile_after_edit(parts, before, counts, line.part, parts.size, level, measure)
     }
   }
 }
 
 // Replaces the pile's copies of the assembly at `at` with what they hold.
-fn unpack_one(bill: Bill, at: Size, lines: [Line], edit counts: List<Integer>) {
+fn unpack_one(bill: Bill, at: Size, lines: [Line], level: Level?, edit counts: List<Integer>) {
   proved require at < counts.size == bill.parts.size
-  proved require bill.parts[at] is :assembly(_, held) and held == lines
+  proved require bill.parts[at] is :assembly(_, _, held) and held == lines
   claim counts.size == bill.parts.size and counts[at].value() == 0
   claim every i in at + 1..counts.size { counts[i].value() == (old counts)[i].value() }
   claim every measure: Measure {
-    in_pile(bill.parts, counts, counts.size, measure)
-      == in_pile(bill.parts, old counts, counts.size, measure)
+    in_pile(bill.parts, counts, counts.size, level, measure)
+      == in_pile(bill.parts, old counts, counts.size, level, measure)
   }
 
   spec parts = bill.parts
   copies = replace(edit counts[at], Integer.from_int(0))
   prove every measure: Measure {
-    in_pile(parts, counts, parts.size, measure)
-      == in_pile(parts, old counts, parts.size, measure)
-        - copies.value() * in_part(parts, at, measure)
+    in_pile(parts, counts, parts.size, level, measure)
+      == in_pile(parts, old counts, parts.size, level, measure)
+        - copies.value() * in_part(parts, at, level, measure)
   } by {
-    pile_after_edit(parts, old counts, counts, at, parts.size, measure)
+    pile_after_edit(parts, old counts, counts, at, parts.size, level, measure)
   }
 
-  add_lines(bill, at, lines, copies, edit counts)
+  add_lines(bill, at, lines, copies, level, edit counts)
 }
 
 // Returns how many pieces of each part are left once every assembly has been unpacked. Each is
 // unpacked once, for all of its copies, so the work doesn't grow with the number of ways to it.
-fn unpack(bill: Bill) -> List<Integer> {
+fn unpack(bill: Bill, level: Level?) -> List<Integer> {
   claim result.size == bill.parts.size
   claim every i, part in bill.parts { part is :component(_) or result[i].value() == 0 }
   claim every measure: Measure {
-    in_pile(bill.parts, result, result.size, measure) == in_all(bill, measure)
+    in_pile(bill.parts, result, result.size, level, measure) == in_all(bill, level, measure)
   }
 
   var counts = List.filled(bill.parts.size, Integer.from_int(0))
-  prove every measure: Measure { in_pile(bill.parts, counts, counts.size, measure) == 0 } by {
-    empty_pile(bill.parts, counts, counts.size, measure)
+  prove every measure: Measure {
+    in_pile(bill.parts, counts, counts.size, level, measure) == 0
+  } by {
+    empty_pile(bill.parts, counts, counts.size, level, measure)
   }
 
-  add_lines(bill, bill.parts.size, bill.top, Integer.from_int(1), edit counts)
+  add_lines(bill, bill.parts.size, bill.top, Integer.from_int(1), level, edit counts)
   for at, part in reverse bill.parts {
     invariant every measure: Measure {
-      in_pile(bill.parts, counts, counts.size, measure) == in_all(bill, measure)
+      in_pile(bill.parts, counts, counts.size, level, measure) == in_all(bill, level, measure)
     }
 
-    if part is :assembly(_, lines) { unpack_one(bill, at, lines, edit counts) }
+    if part is :assembly(_, _, lines) { unpack_one(bill, at, lines, level, edit counts) }
   }
 
   counts
@@ -221,33 +248,37 @@ fn unpack(bill: Bill) -> List<Integer> {
 // `counts` has the number of pieces of each of the bill's components, by position.
 pub data Totals { tally: Tally, counts: List<Integer> }
 
-pub fn add_up(bill: Bill) -> Totals {
+// Adds up the pieces that count at one level or, with none, all of them.
+pub fn add_up(bill: Bill, level: Level? = none) -> Totals {
   // Every figure is exact, overall and for each material, at any depth.
   claim every measure: Measure {
-    measure is :pieces_of(_, _) or result.tally.amount(measure) == in_all(bill, measure)
+    measure is :pieces_of(_, _) or result.tally.amount(measure) == in_all(bill, level, measure)
   }
 
   // So is each component's count.
   claim result.counts.size == bill.parts.size
   claim every at, part in bill.parts {
     if part is :component(entry) and meaning.has_each_component_once(bill.parts) {
-      result.counts[at].value() == in_all(bill, :pieces_of(entry.supplier, entry.code))
+      result.counts[at].value() == in_all(bill, level, :pieces_of(entry.supplier, entry.code))
     }
   } by {
     if part is :component(entry) and meaning.has_each_component_once(bill.parts) {
-      pieces_in_pile(bill.parts, result.counts, at, entry, bill.parts.size)
+      pieces_in_pile(bill.parts, result.counts, at, entry, bill.parts.size, level)
     }
   }
 
-  counts = unpack(bill)
+  counts = unpack(bill, level)
   var tally = Tally { overall: Mass.zero(), by_material: Map(), undeclared: Integer.from_int(0) }
   for at, part in bill.parts {
     invariant every measure: Measure {
       measure is :pieces_of(_, _)
-        or tally.amount(measure) == in_pile(bill.parts, counts, at, measure)
+        or tally.amount(measure) == in_pile(bill.parts, counts, at, level, measure)
     }
 
-    if part is :component(entry) { tally.add_component(entry, counts[at]) }
+    // A component that's only at other levels mustn't have its materials listed at this one.
+    if part is :component(entry) and not counts[at].is_zero() {
+      tally.add_component(entry, counts[at])
+    }
   }
 
   Totals { tally, counts }

@@ -12,7 +12,7 @@ fn declared(material: Str, grams: Grams, recycled_percent: Percent) -> Part {
 }
 
 fn holding(lines: [(Size, Quantity)]) -> Part {
-  :assembly("pack", lines.map(((part, quantity)) => Line { part, quantity }))
+  :assembly("pack", :pack, lines.map(((part, quantity)) => Line { part, quantity }))
 }
 
 fn one_of_last(parts: List<Part>) -> Bill {

@@ -7,7 +7,7 @@ spec fn Builder.is_sound(self, state: State) -> Bool {
     and (every at, part in @parts {
       match part {
         :component(entry) => @components.get((entry.supplier, entry.code)) == at
-        :assembly(_, lines) => every line in lines { line.part < at }
+        :assembly(_, _, lines) => every line in lines { line.part < at }
       }
     })
     and (every key: (Text, Text) {

@@ -1,8 +1,14 @@
 // Takes what a summary says is missing from its bill back to the stored rows.
 part of summaries
 
-proof fn missing_are_the_undeclared(summary: Summary, bill: Bill, state: State, scope: Scope) {
-  require bills.is_bill_for(bill, state, scope), summary.is_of(bill)
+proof fn missing_are_the_undeclared(
+  summary: Summary,
+  bill: Bill,
+  by_level: Bool,
+  state: State,
+  scope: Scope,
+) {
+  require bills.is_bill_for(bill, state, scope), summary.is_of(bill, by_level)
   claim every use in summary.missing {
     scope.uses_component(state, use.supplier, use.code)
       and not state.catalog.is_declared(use.supplier, use.code)
