@@ -1,5 +1,5 @@
-// The reports of what was shipped in a period. As with assemblies, the table is private, a read of
-// it takes a Designer, and a rule refuses anyone else's change.
+// The reports of what was shipped in a period. As with assemblies, the tables are private, a read
+// takes a Designer, and a rule refuses anyone else's change.
 import error
 import json { Json }
 import time { Date }
@@ -10,6 +10,7 @@ import ./catalog { Catalog }
 import ./designs { AssemblyLine, Designs }
 import ./names { Code, ComponentId, Title }
 import ./paging { Paging }
+import ./summaries { Summary }
 
 pub data Pin is Json { supplier: Code, code: Code, revision: Int }
 
@@ -51,13 +52,19 @@ pub Shippers is store.Indexes<Text, Report> {
   }
 }
 
-pub type Ledger { reports: store.Table<Text, Report, store.InMemory, Shippers> = store.Table() }
+// A report has a row in `totals` once it's filed.
+pub type Ledger {
+  reports: store.Table<Text, Report, store.InMemory, Shippers> = store.Table(),
+  totals: store.Table<Text, Frozen<Summary>> = store.Table(),
+}
 
 pub Ledger is store.Tables
 
 pub fn Ledger.new() -> Ledger { Ledger {} }
 
 pub spec fn Ledger.row(self, id: Str) -> Report? { @reports.row(id) }
+
+pub spec fn Ledger.totals_row(self, id: Str) -> Frozen<Summary>? { @totals.row(id) }
 
 // Whether all that it ships and pins exists, and no component is pinned twice.
 pub spec fn Draft.makes_sense(self, designs: Designs, catalog: Catalog) -> Bool {
@@ -76,6 +83,8 @@ pub spec fn Ledger.makes_sense(self, designs: Designs, catalog: Catalog) -> Bool
 }
 
 pub fn Ledger.find(self, _: Designer, id: Str) -> Report? { @reports.get(id) }
+
+pub fn Ledger.filed_totals(self, _: Designer, id: Str) -> Frozen<Summary>? { @totals.get(id) }
 
 pub fn Ledger.list(self, _: Designer, paging: Paging) -> store.Page<(Text, Report)> {
   @reports.all().page<(Text, Report)>(paging.from, paging.limit, (id, row) => (id, row))
@@ -127,6 +136,9 @@ pub spec fn Ledger.is_draft(self, id: Str) -> Bool {
   @row(id) is some(report) and report.filing is none
 }
 
+// Fails if there's no such report, or it has been filed.
+pub fn Ledger.find_draft(self, _: Designer, id: Str) -> Draft { @draft(id) }
+
 fn Ledger.draft(self, id: Str) -> Draft {
   report = error.found(@reports.get(id))
   if report.filing is not none {
@@ -167,11 +179,49 @@ pub fn Ledger.remove(edit self, id: Str) {
   @reports.remove(id)
 }
 
+pub fn Ledger.file(edit self, tx: Tx, id: Str, totals: Frozen<Summary>) -> Report {
+  claim succeeds == ((old self).is_draft(id) and totals.complete)
+  claim if succeeds {
+    @row(id) == result
+      and result.contents == (old self).row(id)?.contents
+      and result.filing == Filing { at: tx.now, by: tx.user_id }
+      and @totals_row(id) == totals
+      and @reports.differs_only_at(old @reports, id)
+      and @totals.differs_only_at(old @totals, id)
+  }
+
+  report = Report { contents: @draft(id), filing: Filing { at: tx.now, by: tx.user_id } }
+  if not totals.complete {
+    fail error.conflict("some of its components have no declaration", code: "incomplete")
+  }
+
+  @reports.put(id, report)
+  @totals.insert(id, totals)
+  report
+}
+
 // Whether a draft ships the assembly itself.
 pub fn Ledger.ships(self, _: Tx, assembly: Str) -> Bool {
   claim result == any id: Text { @row(id) is some(report) and report.holds_up(assembly) }
 
   @reports.count_by(it => it.of, assembly) > 0
+}
+
+// `State.rules` asks each of these about every change.
+
+pub fn filed_are_fixed(before: Ledger, after: Ledger) -> Bool {
+  after.reports.all_old_rows(before.reports, report => report.filing is none)
+    and after.totals.all_old_rows(before.totals, _ => false)
+}
+
+pub fn filed_are_complete(before: Ledger, after: Ledger) -> Bool {
+  after.reports.all_changes(
+    before.reports,
+    (id, _, now) => now?.filing is none or after.totals.has(id),
+  )
+    and after.totals.all_changes(before.totals, (id, _, now) => {
+      now is some(totals) and totals.complete and after.reports.get(id)?.filing is not none
+    })
 }
 
 pub fn check_rules(
@@ -182,7 +232,7 @@ pub fn check_rules(
   catalog: Catalog,
   edit tx: Tx,
 ) {
-  Ledger { reports } = after
+  reports = after.reports
 
   by_designer = reports.all_changes(before.reports, (_, _, _) => tx.role == access.designer_role)
   tx.guard_rule("only a designer changes a report", by_designer)

@@ -16,7 +16,15 @@ fn shipping(id: Code, revision: Int = 1) -> Report {
   Report { contents: Draft { name: "A", first_day: day, last_day: day, shipments, pins } }
 }
 
-// A report named "draft" ships "pack", and nothing ships "spare".
+fn filed(id: Code) -> Report {
+  Report { ..shipping(id), filing: Filing { at: Moment.epoch(), by: "eli" } }
+}
+
+fn summary(complete: Bool) -> Frozen<Summary> {
+  Frozen.of(Summary { complete, total: none, declared_so_far: none, missing: [], components: [] })
+}
+
+// A report named "draft" ships "pack", and one named "filed" shipped "spare".
 fn first_state() -> State {
   var state = State {}
   (supplier, designer) = (tx_as(access.supplier_role), tx_as(access.designer_role))
@@ -27,6 +35,8 @@ fn first_state() -> State {
   pack = Assembly { name: "A", level: :pack, components: [line] }
   for id in ["pack", "spare"] { state.designs.add(designer, state.catalog, id, pack) }
   state.ledger.reports.put("draft", shipping("pack"))
+  state.ledger.reports.put("filed", filed("spare"))
+  state.ledger.totals.put("filed", summary(true))
   state
 }
 
@@ -36,6 +46,8 @@ fn is_allowed(change: fn(edit State) fails error.Error, role: Int = access.desig
   change(edit after)
   check_rules(before.ledger, after.ledger, before.designs, after.designs, after.catalog, edit tx)
   tx.broken_rule is none
+    and filed_are_fixed(before.ledger, after.ledger)
+    and filed_are_complete(before.ledger, after.ledger)
 }
 
 test "only a designer changes a report" {
@@ -50,4 +62,26 @@ test "all that a draft ships or pins exists" {
   expect not is_allowed(it => it.ledger.reports.put("draft", shipping("pack", revision: 2)))
   expect not is_allowed(it => it.designs.remove("pack"))
   expect is_allowed(it => it.designs.remove("spare"))
+}
+
+test "what was filed is never changed or removed" {
+  expect not is_allowed(it => it.ledger.reports.put("filed", filed("pack")))
+  expect not is_allowed(it => it.ledger.reports.put("filed", shipping("spare")))
+  expect not is_allowed(it => it.ledger.reports.remove("filed"))
+  expect not is_allowed(it => it.ledger.totals.remove("filed"))
+
+  use = summaries.Use { supplier: "acme", code: "bottle", name: "A", count: "1", revision: 1 }
+  other = Frozen.of(Summary { ..summary(true).value, components: [use] })
+  expect not is_allowed(it => it.ledger.totals.put("filed", other))
+}
+
+test "a report is filed along with its complete totals" {
+  expect not is_allowed(it => it.ledger.reports.put("draft", filed("pack")))
+  expect not is_allowed(it => it.ledger.totals.put("draft", summary(true)))
+
+  complete = each(true, false)
+  expect complete == is_allowed(it => {
+    it.ledger.reports.put("draft", filed("pack"))
+    it.ledger.totals.put("draft", summary(complete))
+  })
 }

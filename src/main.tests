@@ -25,6 +25,8 @@ fn set_up_supplier(name: Str) -> Customer {
 
   report = add_report(designer, draft([(pack, 2)], [("{name}/{name}-bottle", 1)]))
   expect designer.put(report, draft([(pack, 3)], [("{name}/{name}-bottle", 1)])).status() == 200
+  declared = add_assembly(designer, "pack", lines[..1])
+  expect designer.post("{add_report(designer, draft([(declared, 2)]))}/file", "").status() == 200
   Customer { people: [supplier], staff: [designer], staff_only: ["/assemblies/*", "/reports/*"] }
 }
 

@@ -23,7 +23,10 @@ pub fn add_routes(edit router: http.Router<Text>) {
   })
 
   router.write("DELETE /reports/:id", delete)
-  router.with(summaries.limits, group => group.read("GET /reports/:id/totals", show_totals))
+  router.with(summaries.limits, group => {
+    group.read("GET /reports/:id/totals", show_totals)
+    group.write("POST /reports/:id/file", file)
+  })
 }
 
 type Status = draft | filed
@@ -95,13 +98,29 @@ fn delete(designer: Designer, request: Request, id: Str) -> Response {
 
 data TotalsReply is Json { heading: Flat<Heading>, summary: Flat<Summary> }
 
+fn totals_today(state: State, designer: Designer, draft: Draft) -> Summary {
+  summaries.summary_of(bills.bill_of(state, designer, Scope.of_draft(draft)), by_level: true)
+}
+
 fn totals_reply(state: State, designer: Designer, id: Str) -> TotalsReply {
   report = error.found(state.ledger.find(designer, id))
-  bill = bills.bill_of(state, designer, Scope.of_draft(report.contents))
-  summary = summaries.summary_of(bill, by_level: true)
+  summary = if report.filing is none {
+    totals_today(state, designer, report.contents)
+  } else {
+    filed = state.ledger.filed_totals(designer, id) else panic("a filed report has its totals")
+    copy filed.value
+  }
+
   TotalsReply { heading: Flat(heading_of(id, report)), summary: Flat(summary) }
 }
 
 fn show_totals(designer: Designer, request: Request, id: Str) -> Response {
   database.read(request, state => http.json_of(200, totals_reply(state, designer, id)))
+}
+
+fn file(designer: Designer, request: Request, id: Str) -> Response {
+  database.write(request, designer, (state, tx) => {
+    totals = totals_today(state, designer, state.ledger.find_draft(designer, id))
+    http.json_of(200, report_reply(id, state.ledger.file(tx, id, Frozen.of(totals))))
+  })
 }

@@ -1,7 +1,8 @@
 import tasks
-import server/scenarios { power_loss, start }
+import server/scenarios { power_loss, start, wait }
 import ./helpers {
-  add_assembly, add_report, declare, draft, figures_at, put_component, signed_in, with_server,
+  add_assembly, add_report, declare, design, draft, figures_at, put_component, signed_in,
+  with_server,
 }
 
 with scenarios
@@ -188,5 +189,83 @@ test "a report can be for one day and a billion packs, and a pin on something un
     expect reply.text_at("last_day") == "2026-06-30" and not reply.contains("tray")
 
     expect dana.delete(report).status() == 204 and totals_of(report).status() == 404
+  })
+}
+
+test "a complete draft is filed once, and a retry gets the first reply" {
+  with_server(() => {
+    (goods, dana) = (set_up(), signed_in("dana"))
+    eli = signed_in("eli").with_header("idempotency-key", "filing-2026")
+    report = add_report(dana, goods.year())
+    expect refusal(eli.post("{report}/file", "")) == "409 incomplete"
+    expect dana.get(report).text_at("status") == "draft"
+    expect dana.post("/reports/nothing/file", "").status() == 404
+
+    declare("bolt/base", ["wood 20000 0"])
+    drafted = totals_of(report)
+    wait(48h)
+    filed = eli.post("{report}/file", "")
+    expect filed.status() == 200 and filed.text_at("status") == "filed"
+    expect filed.text_at("filed_by") == "eli"
+      and filed.text_at("filed_at").starts_with("2027-03-03T09")
+    again = eli.post("{report}/file", "")
+    expect again.status() == 200 and again.body == filed.body
+
+    for reply in [
+      signed_in("eli").post("{report}/file", ""),
+      dana.put(report, goods.year()),
+      dana.put(report, draft([("nothing", 1)])),
+      dana.delete(report),
+    ] {
+      expect refusal(reply) == "409 already_filed"
+    }
+
+    expect dana.get(report).body == filed.body and totals_of(report).text_at("filed_by") == "eli"
+    for field in ["complete", "total", "declared_so_far", "missing", "components"] {
+      expect totals_of(report).json_at(field) == drafted.json_at(field)
+    }
+  })
+}
+
+test "a filed report holds nothing up, and reads the same whatever happens next" {
+  with_server(() => {
+    (goods, dana) = (set_up(), signed_in("dana"))
+    declare("bolt/base", ["wood 20000 0"])
+    declare("acme/bottle", ["PET 18.9 100"])
+    report = add_report(dana, goods.year([("acme/bottle", 1)]))
+    other = add_report(dana, draft([(goods.pack, 1_000_000_000)]))
+    (filed, totals) = (dana.post("{report}/file", ""), totals_of(report))
+    expect figures_at(totals, "total") == "543250 124240.3 22.87"
+
+    declare("bolt/cap", ["HDPE 3 0"])
+    expect put_component(signed_in("bolt"), "bolt/cap", "Tethered cap").status() == 200
+    bigger = design("case", [(goods.pack, 5), ("bolt/tray", 1)])
+    expect dana.put("/assemblies/{goods.case}", bigger).status() == 200
+    expect dana.delete("/assemblies/{goods.pallet}").status() == 204
+    power_loss()
+    start([])
+
+    expect dana.get(report).body == filed.body and totals_of(report).body == totals.body
+    expect totals_of(other).text_at("total.grams") == "141400000000"
+    listed = dana.get("/reports")
+    expect listed.text_at("items.0.status") == "filed"
+      and listed.text_at("items.1.status") == "draft"
+    expect not listed.contains("shipments") and not listed.contains("pins")
+  })
+}
+
+test "a supplier gets the same 403 from every route, for any report or none" {
+  with_server(() => {
+    (goods, dana, acme) = (set_up(), signed_in("dana"), signed_in("acme"))
+    sent = draft([(goods.pack, 1)])
+    filed = add_report(dana, sent)
+    expect dana.post("{filed}/file", "").status() == 200
+    var replies: List<scenarios.Reply> = [acme.get("/reports"), acme.post("/reports", sent)]
+    for report in [filed, add_report(dana, sent), "/reports/nothing"] {
+      replies.append([acme.get(report), acme.put(report, sent), acme.delete(report)])
+      replies.append([acme.get("{report}/totals"), acme.post("{report}/file", "")])
+    }
+
+    expect replies.all(reply => reply.status() == 403 and reply.body == replies[0].body)
   })
 }

@@ -61,6 +61,15 @@ pub State is saved_state.Stored {
     kept_history = tx.keeps_rule("a declaration is never changed or removed", history_is_fixed)
     proved require kept_history
 
+    filed_are_fixed = ledger.filed_are_fixed(before.ledger, after.ledger)
+    kept_filed = tx.keeps_rule("what was filed is never changed or removed", filed_are_fixed)
+    proved require kept_filed
+
+    filed_are_complete = ledger.filed_are_complete(before.ledger, after.ledger)
+    kept_complete =
+      tx.keeps_rule("a report is filed along with its complete totals", filed_are_complete)
+    proved require kept_complete
+
     catalog.check_quotas(was, now, edit tx)
     designs.check_rules(before.designs, after.designs, after.catalog, edit tx)
     ledger.check_rules(before.ledger, after.ledger, before.designs, after.designs, now, edit tx)

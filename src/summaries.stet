@@ -36,7 +36,8 @@ pub data Use { supplier: Text, code: Text, name: Text, count: Text, revision: In
 pub Use is Json { writes_null = true }
 
 // An incomplete summary has no `total`, so a client that ignores `complete` still can't take part
-// of the weight for all of it.
+// of the weight for all of it. A filed report's is stored, so these types are saved as well as
+// sent.
 pub data Summary {
   complete: Bool,
   total: Total?,
