@@ -23,10 +23,12 @@ pub fn add_routes(edit router: http.Router<Text>) {
   })
 
   router.write("DELETE /reports/:id", delete)
-  router.with(summaries.limits, group => {
-    group.read("GET /reports/:id/totals", show_totals)
-    group.write("POST /reports/:id/file", file)
-  })
+  router.with(summaries.limits, group => group.read("GET /reports/:id/totals", show_totals))
+
+  // The largest report takes over a second to total, which is more than a change usually gets.
+  // Other writes wait for it, so it has to end within their 30 s. A `time_limit` lets reads go on.
+  filing_limits = http.Options { ..summaries.limits, cpu: 20s, time_limit: 30s }
+  router.with(filing_limits, group => group.write("POST /reports/:id/file", file))
 }
 
 type Status = draft | filed
@@ -118,6 +120,7 @@ fn show_totals(designer: Designer, request: Request, id: Str) -> Response {
   database.read(request, state => http.json_of(200, totals_reply(state, designer, id)))
 }
 
+// The totals are worked out in the change that saves them, so no edit can come between the two.
 fn file(designer: Designer, request: Request, id: Str) -> Response {
   database.write(request, designer, (state, tx) => {
     totals = totals_today(state, designer, state.ledger.find_draft(designer, id))

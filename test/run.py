@@ -35,14 +35,14 @@ def start():
     return server
 
 
-def call(role, method, path, body=None):
+def call(role, method, path, body=None, statuses=(200, 201)):
     connection = http.client.HTTPConnection("127.0.0.1", int(os.environ["PORT"]), timeout=60)
     headers = {"authorization": f"Bearer {TOKENS[role]}", "content-type": "application/json"}
     connection.request(method, path, body, headers)
     response = connection.getresponse()
     text = response.read()
     connection.close()
-    assert response.status in (200, 201), (method, path, response.status, text[:200])
+    assert response.status in statuses, (method, path, response.status, text[:200])
     return json.loads(text)
 
 
@@ -66,9 +66,15 @@ def add(level, codes=(), ids=()):
     return call("designer", "POST", "/assemblies", design(level, codes, ids))["id"]
 
 
-def check_total(what, id, layers, material_count):
+def report_on(id):
+    days = {"first_day": "2026-01-01", "last_day": "2026-12-31"}
+    draft = {"name": "n", "shipments": [{"id": id, "quantity": MOST}]} | days
+    return "/reports/" + call("designer", "POST", "/reports", json.dumps(draft))["id"]
+
+
+def check_total(what, path, layers, material_count):
     began = time.monotonic()
-    total = call("designer", "GET", f"/assemblies/{id}/totals")["total"]
+    total = call("designer", "GET", f"{path}/totals")["total"]
     print(f"{what}: {time.monotonic() - began:.2f} s")
     grams = layers * Fraction(GRAMS)
     assert Fraction(total["grams"]) == grams
@@ -113,8 +119,17 @@ try:
     server.wait()
     server = start()
     lines = 200 * MOST
-    check_total("widest", pallet, 50 * (lines + lines**2 + lines**3), 50 * WIDTH)
-    check_total("deepest", outermost, 50 * MOST**DEPTH, 50)
+    check_total("widest", f"/assemblies/{pallet}", 50 * (lines + lines**2 + lines**3), 50 * WIDTH)
+    check_total("deepest", f"/assemblies/{outermost}", 50 * MOST**DEPTH, 50)
+
+    deepest = report_on(outermost)
+    call("designer", "POST", f"{deepest}/file")
+    check_total("deepest, as filed", deepest, 50 * MOST ** (DEPTH + 1), 50)
+
+    # With 500,000 materials, this one is too large to file.
+    widest = report_on(pallet)
+    print(call("designer", "POST", f"{widest}/file", statuses=[413]))
+    assert call("designer", "GET", widest)["status"] == "draft"
     for path in ["/components", "/assemblies"]:
         assert call("designer", "GET", f"{path}?limit=200")["items"]
 

@@ -29,6 +29,8 @@ def running(**settings):
         yield
     finally:
         server.kill()
+        server.wait()
+        vars(local).clear()  # The next server needs a new connection.
 
 
 def call(caller, method, path, body=None, headers={}):
