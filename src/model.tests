@@ -2,7 +2,9 @@
 // calls none of the server's code.
 import decimal
 import server/scenarios { Reply, kill, start }
-import ./helpers { add_assembly, design, put_component, put_declaration, signed_in, with_server }
+import ./helpers {
+  add_assembly, design, draft, put_component, put_declaration, signed_in, with_server,
+}
 
 type Slot = Int where 0 <= it < 4
 type Few = Int where 1 <= it <= 3
@@ -16,8 +18,20 @@ type Millionths = Int where 0 <= it <= 1_000_000
 
 data Layer { stuff: Stuff, micrograms: Micrograms, share: Millionths }
 type Layers = List<Layer> where 1 <= it.size <= 3
-type Action = declare(Slot, Layers) | fill(Slot, Contents) | recreate(Slot) | crash
-type Actions = List<Action> where it.size <= 14
+type Shipments = List<(Slot, Few)> where 1 <= it.size <= 3
+
+// `pins` has the revision that's pinned, for each part.
+data Plan { shipments: Shipments, pins: [Few?; 4] }
+
+type Action =
+  | declare(Slot, Layers)
+  | fill(Slot, Contents)
+  | recreate(Slot)
+  | crash
+  | ship(Plan)
+  | file
+
+type Actions = List<Action> where it.size <= 20
 
 const parts: List<Text> = ["acme/a", "acme/b", "bolt/a", "bolt/b"]
 const level_order: List<Text> = ["pack", "case", "pallet"]
@@ -25,7 +39,10 @@ const level_order: List<Text> = ["pack", "case", "pallet"]
 type Model {
   declared: Map<Int, List<Layer>> = Map(),
   revisions: Map<Int, Int> = Map(),
+  history: Map<(Int, Int), List<Layer>> = Map(),
   contents: List<Contents>,
+  draft: (Text, Plan)? = none,     // with its path
+  filed: Map<Text, Text> = Map(),  // each one's totals as they first read, by its path
 }
 
 fn Model.pieces(self, thing: Thing) -> List<Int> {
@@ -38,6 +55,33 @@ fn Model.pieces(self, thing: Thing) -> List<Int> {
   }
 
   pieces
+}
+
+// The pieces in an assembly that are directly listed by one of this level.
+fn Model.pieces_at(self, slot: Slot, levels: [Str], level: Str) -> List<Int> {
+  var pieces = List<Int>()
+  for (thing, quantity) in @contents[slot] {
+    for _ in 0..quantity {
+      match thing {
+        :part(part) => if levels[slot] == level { pieces.push(part) }
+        :assembly(inner) => pieces.append(@pieces_at(inner, levels, level))
+      }
+    }
+  }
+
+  pieces
+}
+
+// Returns the model as if each pinned revision were the latest, or none if one doesn't exist.
+fn Model.pinned(self, plan: Plan) -> Model? {
+  var pinned = copy self
+  for part, pin in plan.pins {
+    revision = pin else continue
+    pinned.declared[part] = try @history.get((part, revision))
+    pinned.revisions[part] = revision
+  }
+
+  pinned
 }
 
 fn Model.reaches(self, thing: Thing, target: Slot) -> Bool {
@@ -75,8 +119,7 @@ fn expect_uses(reply: Reply, path: Str, model: Model, pieces: [Int]) {
   }
 }
 
-fn expect_summary(reply: Reply, model: Model, slot: Slot) {
-  pieces = model.pieces(:assembly(slot))
+fn expect_summary(reply: Reply, model: Model, pieces: [Int]) {
   missing = pieces.filter(piece => not model.declared.has(piece))
   expect reply.json_at("complete") == "{missing.is_empty()}"
   expect_uses(reply, "missing", model, missing)
@@ -89,6 +132,10 @@ fn expect_summary(reply: Reply, model: Model, slot: Slot) {
   }
 
   expect reply.json_at(absent) == "null"
+  expect_breakdown(reply, shown, model, pieces)
+}
+
+fn expect_breakdown(reply: Reply, shown: Str, model: Model, pieces: [Int]) {
   layers = pieces.flat_map(piece => model.declared.get(piece) else [])
   expect_figures(reply, shown, layers)
 
@@ -100,6 +147,62 @@ fn expect_summary(reply: Reply, model: Model, slot: Slot) {
   }
 }
 
+// Lists each assembly once for every one of it that's shipped.
+fn Plan.shipped(self) -> List<Slot> {
+  @shipments.flat_map(((slot, quantity)) => List.filled(quantity, slot))
+}
+
+fn Plan.pieces(self, model: Model) -> List<Int> {
+  @shipped().flat_map(slot => model.pieces(:assembly(slot)))
+}
+
+fn expect_report(reply: Reply, model: Model, levels: [Str], plan: Plan) {
+  pinned = model.pinned(plan) else panic("a draft's pins exist")
+  expect_summary(reply, pinned, plan.pieces(model))
+
+  shown = if reply.json_at("complete") == "true" { "total" } else { "declared_so_far" }
+  expect reply.int_at("{shown}.levels.size") == 3
+  for at, level in level_order {
+    expect reply.text_at("{shown}.levels.{at}.level") == level
+    pieces = plan.shipped().flat_map(slot => model.pieces_at(slot, levels, level))
+    expect_breakdown(reply, "{shown}.levels.{at}", pinned, pieces)
+  }
+}
+
+// Replaces the draft, or adds one if there's none.
+fn ship(edit model: Model, ids: [Text], plan: Plan) {
+  var pins = List<(Text, Int)>()
+  for part, pin in plan.pins { pins.push((parts[part], pin else continue)) }
+  body = draft(plan.shipments.map(((slot, quantity)) => (copy ids[slot], Int(quantity))), pins)
+  dana = signed_in("dana")
+  reply = if model.draft is some((path, _)) {
+    dana.put(path, body)
+  } else {
+    dana.post("/reports", body)
+  }
+
+  if model.pinned(plan) is none {
+    expect reply.text_at("error") == "unknown_revision"
+  } else {
+    model.draft = ("/reports/{reply.text_at("id")}", plan)
+  }
+}
+
+fn file(edit model: Model, levels: [Str]) {
+  (path, plan) = model.draft else return
+  reply = signed_in("eli").post("{path}/file", "")
+  if plan.pieces(model).any(piece => not model.declared.has(piece)) {
+    expect reply.text_at("error") == "incomplete"
+    return
+  }
+
+  expect reply.status() == 200
+  totals = signed_in("dana").get("{path}/totals")
+  expect_report(totals, model, levels, plan)
+  model.filed[path] = totals.body
+  model.draft = none
+}
+
 fn declare(edit model: Model, slot: Slot, drawn: Layers) {
   var layers = drawn.sorted_by(layer => Int(layer.stuff))
   layers.dedup_by(layer => Int(layer.stuff))
@@ -109,6 +212,7 @@ fn declare(edit model: Model, slot: Slot, drawn: Layers) {
 
   if model.declared.get(slot) != layers { model.revisions.increment(slot) }
   model.declared[slot] = layers
+  model.history[(slot, model.revisions.get(slot) else panic("it's declared"))] = layers
   supplier = signed_in(parts[slot].cut('/').0)
   reply = put_declaration(supplier, parts[slot], rows.map(row => row[..]))
   expect reply.status() == 200 and reply.int_at("revision") == model.revisions.get(slot)
@@ -142,12 +246,15 @@ fn expect_agreement(levels: [Str], actions: [Action]) {
       }
       :recreate(slot) => {
         is_held = model.contents.any(lines => lines.any(((thing, _)) => thing == :assembly(slot)))
+          or (model.draft is some((_, plan)) and plan.shipped().has(slot))
         expect dana.delete("/assemblies/{ids[slot]}").status() == if is_held { 409 } else { 204 }
         if not is_held {
           ids[slot] = add_assembly(dana, levels[slot], [(parts[slot], 1)])
           model.contents[slot] = [(:part(slot), 1)]
         }
       }
+      :ship(plan) => ship(edit model, ids, plan)
+      :file => file(edit model, levels)
       :crash => {
         kill()
         start([])
@@ -155,8 +262,18 @@ fn expect_agreement(levels: [Str], actions: [Action]) {
     }
 
     for slot in 0..4 {
-      expect_summary(dana.get("/assemblies/{ids[slot]}/totals"), model, slot)
+      expect_summary(
+        dana.get("/assemblies/{ids[slot]}/totals"),
+        model,
+        model.pieces(:assembly(slot)),
+      )
     }
+
+    if model.draft is some((path, plan)) {
+      expect_report(dana.get("{path}/totals"), model, levels, plan)
+    }
+
+    for path, totals in model.filed { expect dana.get("{path}/totals").body == totals }
   }
 }
 
@@ -189,6 +306,34 @@ test "totals agree with counting every piece, on a full pallet" with scenarios {
     :declare(0, [half, least]),
     :recreate(2),
     :recreate(3),
+  ]
+
+  with_server(() => expect_agreement(["pack", "case", "case", "pallet"], actions))
+}
+
+// Nor do they often pin an old revision, or get as far as filing.
+test "reports agree with counting every piece, before and after they're filed" with scenarios {
+  thin = Layer { stuff: :pet, micrograms: 1, share: 999_999 }
+  thick = Layer { stuff: :glass, micrograms: 20_500_001, share: 1250 }
+  actions: Actions = [
+    :fill(0, [(:part(0), 3), (:part(1), 2)]),
+    :fill(1, [(:assembly(0), 3), (:part(0), 1)]),
+    :fill(2, [(:assembly(1), 2), (:part(2), 1)]),
+    :fill(3, [(:assembly(2), 3), (:assembly(0), 2), (:part(0), 2)]),
+    :declare(0, [thin]),
+    :declare(0, [thick]),
+    :ship(Plan { shipments: [(3, 2), (1, 1), (3, 1)], pins: [1, none, none, none] }),
+    :file,
+    :declare(1, [thin, thick]),
+    :declare(2, [thick]),
+    :recreate(3),
+    :file,
+    :ship(Plan { shipments: [(2, 3)], pins: [2, 1, none, none] }),
+    :declare(1, [thin]),
+    :recreate(3),
+    :fill(1, [(:part(1), 1)]),
+    :file,
+    :crash,
   ]
 
   with_server(() => expect_agreement(["pack", "case", "case", "pallet"], actions))
