@@ -3,7 +3,8 @@ import codec
 import server/scenarios { Reply, TestClient }
 import server/two_worlds
 import ./helpers {
-  add_assembly, design, draft, put_component, put_declaration, signed_in, with_server,
+  add_assembly, add_report, declare, design, draft, put_component, put_declaration, signed_in,
+  with_server,
 }
 
 with scenarios
@@ -59,6 +60,25 @@ test "a supplier can't tell that a designer has dropped its component from a des
 test "a supplier can't tell that a designer has deleted a design" {
   set_time_limit(120s)
   expect_hidden((dana, pack) => dana.delete(pack))
+}
+
+test "a supplier can't tell that a report of its component has been drafted, filed or deleted" {
+  set_time_limit(120s)
+  secret = each("draft", "file", "delete")
+  two_worlds.run(with_server, worlds => {
+    (acme, dana) = (signed_in("acme"), signed_in("dana"))
+    declare("acme/cap", ["pet 1 0"])
+    sent = draft([(add_assembly(dana, "pack", [("acme/cap", 1)]), 5)], [("acme/cap", 1)])
+    report = add_report(dana, sent)
+    done = worlds.secretly(dana, [acme], () => match secret {
+      "draft" => dana.post("/reports", sent)
+      "file" => dana.post("{report}/file", "")
+      else => dana.delete(report)
+    })
+
+    expect done.status() < 300
+    declare("acme/cap", ["pet 2 0"])
+  })
 }
 
 type Letter = a | b | c

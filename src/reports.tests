@@ -1,8 +1,8 @@
 import tasks
 import server/scenarios { power_loss, start, wait }
 import ./helpers {
-  add_assembly, add_report, declare, design, draft, figures_at, put_component, signed_in,
-  with_server,
+  add_assembly, add_report, declare, design, draft, figures_at, put_component, put_declaration,
+  signed_in, with_server,
 }
 
 with scenarios
@@ -267,5 +267,57 @@ test "a supplier gets the same 403 from every route, for any report or none" {
     }
 
     expect replies.all(reply => reply.status() == 403 and reply.body == replies[0].body)
+  })
+}
+
+test "when a filing races with another change to its report, one of them comes first" {
+  with_server(() => {
+    (goods, dana, eli) = (set_up(), signed_in("dana"), signed_in("eli"))
+    report = add_report(dana, draft([(goods.pack, 1)]))
+    rival = each("file", "replace", "delete")
+    statuses = simulate(only: [], () => tasks.map_index(2, i => {
+      if i == 0 { return eli.post("{report}/file", "").status() }
+      match rival {
+        "file" => dana.post("{report}/file", "").status()
+        "replace" => dana.put(report, draft([(goods.pack, 2)])).status()
+        else => dana.delete(report).status()
+      }
+    }))
+
+    totals = totals_of(report)
+    if rival == "delete" and statuses == [404, 204] {
+      expect totals.status() == 404
+      return
+    }
+
+    outcome = "{totals.text_at("filed_by")} filed {totals.text_at("total.grams")} g"
+    expect (statuses == [200, 409] and outcome == "eli filed 145 g")
+      or (rival == "file" and statuses == [409, 200] and outcome == "dana filed 145 g")
+      or (rival == "replace" and statuses == [200, 200] and outcome == "eli filed 290 g")
+  })
+}
+
+test "whatever fails or changes during a filing, it's whole and lasting, or it never happened" {
+  with_server(() => {
+    (goods, dana, eli) = (set_up(), signed_in("dana"), signed_in("eli"))
+    report = add_report(dana, draft([(goods.pack, 1)]))
+    replies = simulate(() => tasks.map_index(3, i => match i {
+      0 => eli.post("{report}/file", "")
+      1 => put_declaration(signed_in("bolt"), "bolt/cap", ["HDPE 3 0"])
+      else => dana.put("/assemblies/{goods.pack}", design("pack", [("bolt/base", 1)]))
+    }))
+
+    totals = totals_of(report)
+    if totals.text_at("status") == "draft" {
+      expect replies[0].end is not :status(200)
+      return
+    }
+
+    expect totals.text_at("total.grams")
+      == ["145", "151"][totals.int_at("components.1.revision") - 1]
+    declare("acme/bottle", ["PET 18.9 100"])
+    power_loss()
+    start([])
+    expect totals_of(report).body == totals.body
   })
 }
