@@ -78,6 +78,7 @@ test "a supplier can't tell that a report of its component has been drafted, fil
 
     expect done.status() < 300
     declare("acme/cap", ["pet 2 0"])
+    expect acme.put(report, sent).status() == 403
   })
 }
 
