@@ -15,7 +15,20 @@ pub data Scope { lines: List<AssemblyLine>, pins: Map<(Text, Text), Int> = Map()
 
 pub fn Scope.of_one(id: Code) -> Scope { Scope { lines: [AssemblyLine { id, quantity: 1 }] } }
 
+// Whether it has the draft's shipments, each of its pins, and no other pin.
+pub spec fn Scope.is_of(self, draft: Draft) -> Bool {
+  @lines == draft.shipments
+    and (every pin in draft.pins { @pins.get((pin.supplier, pin.code)) == pin.revision })
+    and every key: (Text, Text) {
+      if @pins.has(key) {
+        any pin in draft.pins { pin.supplier == key.0 and pin.code == key.1 }
+      }
+    }
+}
+
 pub fn Scope.of_draft(draft: Draft) -> Scope {
+  claim if draft.pins.all_distinct(pin => (pin.supplier, pin.code)) { result.is_of(draft) }
+
   pins = Map.of(draft.pins, pin => (pin.id().key(), pin.revision))
   Scope { lines: draft.shipments, pins }
 }
@@ -162,7 +175,7 @@ pub fn bill_of(state: State, designer: Designer, scope: Scope) -> Bill {
   while steps.pop() is some(step) {
     invariant identical(builder.scope, scope) and builder.is_sound(state)
     invariant are_steps_for(steps, state, scope)
-    invariant every line in scope.lines { opened.has(line.id) or has_step_from(steps, 0, line.id) }
+    invariant all_get_opened(scope, opened, steps)
     invariant are_nested(steps, state) and all_get_added(opened, steps, builder.assemblies)
     invariant if state.makes_sense() { close_in_order(steps, builder.assemblies) }
 
@@ -191,7 +204,13 @@ pub fn bill_of(state: State, designer: Designer, scope: Scope) -> Bill {
   }
 
   var top = List<Line>()
-  for line in scope.lines {
+  for done, line in scope.lines {
+    invariant top.size == done
+    invariant every i in 0..done {
+      top[i].quantity == scope.lines[i].quantity
+        and is_assembly_at(builder.parts, top[i].part, scope.lines[i].id)
+    }
+
     part = builder.assemblies.get(line.id) else broken_design(state)
     top.push(Line { part, quantity: line.quantity })
   }

@@ -186,3 +186,31 @@ pub proof fn recycled_in_lines_is_within_weight(
     recycled_in_lines_is_within_weight(parts, at, lines[..lines.size - 1], level, name)
   }
 }
+
+// Rule 8 of NOTES.md: no piece is left out of the levels or counted at two. So whatever is
+// measured, such as one material's weight, the levels add up to the whole.
+pub proof fn levels_add_up(bill: Bill, measure: Measure) {
+  claim in_all(bill, none, measure)
+    == in_all(bill, :pack, measure) + in_all(bill, :case, measure) + in_all(bill, :pallet, measure)
+
+  levels_of_lines_add_up(bill.parts, bill.parts.size, bill.top, measure)
+}
+
+proof fn levels_of_lines_add_up(parts: [Part], at: Int, lines: [Line], measure: Measure) {
+  require 0 <= at <= parts.size
+  require parts.get(at) is some(:assembly(_, _, _))
+    or every line in lines { parts.get(line.part) is some(:assembly(_, _, _)) }
+  claim in_lines(parts, at, lines, none, measure)
+    == in_lines(parts, at, lines, :pack, measure)
+      + in_lines(parts, at, lines, :case, measure)
+      + in_lines(parts, at, lines, :pallet, measure)
+  decreases (at, lines.size)
+
+  if lines.last() is some(line) {
+    if line.part < at and parts[line.part] is :assembly(_, _, inner) {
+      levels_of_lines_add_up(parts, line.part, inner, measure)
+    }
+
+    levels_of_lines_add_up(parts, at, lines[..lines.size - 1], measure)
+  }
+}

@@ -4,6 +4,7 @@ import format { Flat }
 import json { Json }
 import time { Date }
 import server/http { Created, Reply, Request, Response }
+import server/saved_state { Tx }
 import server/verbs { Verbs }
 import ./access { Designer }
 import ./bills { Scope }
@@ -11,6 +12,7 @@ import ./ledger { Draft, Pins, Report, Shipments }
 import ./paging { PageReply, Paging }
 import ./state { State, database }
 import ./summaries { Summary }
+import ./totals { Bill }
 
 pub fn add_routes(edit router: http.Router<Text>) {
   router.read("GET /reports", list)
@@ -100,11 +102,46 @@ fn delete(designer: Designer, request: Request, id: Str) -> Response {
 
 data TotalsReply is Json { heading: Flat<Heading>, summary: Flat<Summary> }
 
+// Whether these are the exact totals of what the draft ships and pins, as the rows now stand.
+spec fn are_totals_of(summary: Summary, state: State, draft: Draft) -> Bool {
+  any scope: Scope {
+    any bill: Bill {
+      scope.is_of(draft) and bills.is_bill_for(bill, state, scope) and summary.is_of(bill, true)
+    }
+  }
+}
+
 fn totals_today(state: State, designer: Designer, draft: Draft) -> Summary {
-  summaries.summary_of(bills.bill_of(state, designer, Scope.of_draft(draft)), by_level: true)
+  proved require if state.makes_sense() { draft.makes_sense(state.designs, state.catalog) }
+  claim if state.makes_sense() { are_totals_of(result, state, draft) }
+
+  // In terms of the stored rows alone, just the undeclared components that it ships are missing.
+  claim result.complete == result.missing.is_empty()
+  claim every supplier: Text {
+    every code: Text {
+      (any use in result.missing { use.supplier == supplier and use.code == code })
+        == ((any line in draft.shipments { state.designs.uses_component(line.id, supplier, code) })
+          and not state.catalog.is_declared(supplier, code))
+    }
+  }
+
+  scope = Scope.of_draft(draft)
+  bill = bills.bill_of(state, designer, scope)
+  summary = summaries.summary_of(bill, by_level: true)
+  proof summaries.missing_are_the_undeclared(summary, bill, true, state, scope)
+  summary
 }
 
 fn totals_reply(state: State, designer: Designer, id: Str) -> TotalsReply {
+  claim fails == (state.ledger.row(id) is none)
+  claim if succeeds and state.ledger.row(id) is some(stored) {
+    if stored.filing is not none {
+      state.ledger.totals_row(id) is some(kept) and result.summary.value == kept.value
+    } else {
+      not state.makes_sense() or are_totals_of(result.summary.value, state, stored.contents)
+    }
+  }
+
   report = error.found(state.ledger.find(designer, id))
   summary = if report.filing is none {
     totals_today(state, designer, report.contents)
@@ -121,9 +158,19 @@ fn show_totals(designer: Designer, request: Request, id: Str) -> Response {
 }
 
 // The totals are worked out in the change that saves them, so no edit can come between the two.
+fn file_as_it_stands(edit state: State, tx: Tx, designer: Designer, id: Str) -> Report {
+  claim if succeeds and (old state).makes_sense() {
+    state.ledger.row(id) == result
+      and state.ledger.totals_row(id) is some(kept)
+      and are_totals_of(kept.value, old state, result.contents)
+  }
+
+  summary = totals_today(state, designer, state.ledger.find_draft(designer, id))
+  state.ledger.file(tx, id, Frozen.of(summary))
+}
+
 fn file(designer: Designer, request: Request, id: Str) -> Response {
   database.write(request, designer, (state, tx) => {
-    totals = totals_today(state, designer, state.ledger.find_draft(designer, id))
-    http.json_of(200, report_reply(id, state.ledger.file(tx, id, Frozen.of(totals))))
+    http.json_of(200, report_reply(id, file_as_it_stands(edit state, tx, designer, id)))
   })
 }

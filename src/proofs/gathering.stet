@@ -4,6 +4,7 @@ part of bills
 // The parts so far are as stored, each after all that it holds, and the two maps find them.
 spec fn Builder.is_sound(self, state: State) -> Bool {
   are_as_stored(@parts, state, @scope)
+    and (not state.makes_sense() or @scope.is_in(state))
     and (every at, part in @parts {
       match part {
         :component(entry) => @components.get((entry.supplier, entry.code)) == at
@@ -55,6 +56,13 @@ spec fn close_in_order(steps: [Step], added: Map<Text, Size>) -> Bool {
         added.has(line.id) or has_step_from(steps, at + 1, line.id)
       }
     }
+  }
+}
+
+// Each of the scope's own assemblies has been opened, or its step is still where it began.
+spec fn all_get_opened(scope: Scope, opened: Set<Text>, steps: [Step]) -> Bool {
+  every at, line in scope.lines {
+    opened.has(line.id) or (steps.get(at) is some(:open(id)) and id == line.id)
   }
 }
 

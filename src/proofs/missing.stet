@@ -1,7 +1,7 @@
 // Takes what a summary says is missing from its bill back to the stored rows.
 part of summaries
 
-proof fn missing_are_the_undeclared(
+pub proof fn missing_are_the_undeclared(
   summary: Summary,
   bill: Bill,
   by_level: Bool,
