@@ -86,8 +86,14 @@ pub fn Ledger.find(self, _: Designer, id: Str) -> Report? { @reports.get(id) }
 
 pub fn Ledger.filed_totals(self, _: Designer, id: Str) -> Frozen<Summary>? { @totals.get(id) }
 
-pub fn Ledger.list(self, _: Designer, paging: Paging) -> store.Page<(Text, Report)> {
-  @reports.all().page<(Text, Report)>(paging.from, paging.limit, (id, row) => (id, row))
+// A page ends early once its items are large, so `to_item` should keep only what's to be shown.
+pub fn Ledger.list<Item: Owned>(
+  self,
+  _: Designer,
+  paging: Paging,
+  to_item: fn(Str, Report) -> Item,
+) -> store.Page<Item> {
+  @reports.all().page<Item>(paging.from, paging.limit, (id, row) => to_item(id, row))
 }
 
 fn check_repeats(pins: [Pin]) {

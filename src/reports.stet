@@ -69,8 +69,8 @@ fn report_reply(id: Str, report: Report) -> ReportReply {
 
 fn list(designer: Designer, request: Request, paging: Paging) -> PageReply<Heading> {
   database.read(request, state => {
-    page = state.ledger.list(designer, paging)
-    PageReply { items: page.items.map(((id, row)) => heading_of(id, row)), next: page.next }
+    page = state.ledger.list(designer, paging, heading_of)
+    PageReply { items: page.items, next: page.next }
   })
 }
 

@@ -53,6 +53,15 @@ test "designers share drafts, which survive a power failure and are listed witho
   })
 }
 
+test "the lines that a list leaves out don't shorten its pages" {
+  with_server(() => {
+    (goods, dana) = (set_up(), signed_in("dana"))
+    longest = draft(List.filled(2000, (goods.pack, 1_000_000_000)))
+    for _ in 0..21 { _ = add_report(dana, longest) }
+    expect dana.get("/reports?limit=20").int_at("items.size") == 20
+  })
+}
+
 test "a bad draft is refused, and stores nothing" {
   with_server(() => {
     (goods, dana) = (set_up(), signed_in("dana"))
