@@ -13,7 +13,13 @@ import ./totals { Bill, Line, Part }
 // latest.
 pub data Scope { lines: List<AssemblyLine>, pins: Map<(Text, Text), Int> = Map() }
 
-pub fn Scope.of_one(id: Code) -> Scope { Scope { lines: [AssemblyLine { id, quantity: 1 }] } }
+pub fn Scope.of_one(id: Code) -> Scope {
+  // The claim about an assembly's totals calls this too, so it wouldn't notice a slip here.
+  claim result.lines.size == 1 and result.lines[0] == AssemblyLine { id, quantity: 1 }
+  claim result.pins.is_empty()
+
+  Scope { lines: [AssemblyLine { id, quantity: 1 }] }
+}
 
 // Whether it has the draft's shipments, each of its pins, and no other pin.
 pub spec fn Scope.is_of(self, draft: Draft) -> Bool {
