@@ -157,8 +157,22 @@ fn show_totals(designer: Designer, request: Request, id: Str) -> Response {
   database.read(request, state => http.json_of(200, totals_reply(state, designer, id)))
 }
 
+spec fn ships_only_declared(draft: Draft, state: State) -> Bool {
+  every supplier: Text {
+    every code: Text {
+      if (any line in draft.shipments { state.designs.uses_component(line.id, supplier, code) }) {
+        state.catalog.is_declared(supplier, code)
+      }
+    }
+  }
+}
+
 // The totals are worked out in the change that saves them, so no edit can come between the two.
 fn file_as_it_stands(edit state: State, tx: Tx, designer: Designer, id: Str) -> Report {
+  claim succeeds
+    == ((old state).ledger.row(id) is some(stored)
+      and stored.filing is none
+      and ships_only_declared(stored.contents, old state))
   claim if succeeds and (old state).makes_sense() {
     state.ledger.row(id) == result
       and state.ledger.totals_row(id) is some(kept)
