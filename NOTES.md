@@ -63,4 +63,7 @@ None.
   shipments may name assemblies that are gone. A correction is a new report.
 - Filing fixes the totals as they are at that moment, with components' names, counts and revisions.
 - A report of 2,000 different pallets, with 10,000 components of 100 materials between them, totals
-  and files. One that's too large is refused, and stays a draft.
+  and files. One that's too large is refused, and stays a draft. A filing may take 20 s of CPU time,
+  and save 64 MiB of totals, which 500,000 different materials can pass. That gets 413.
+- Every other write waits while a report is filed, for about a second at the size above. A supplier
+  could notice the wait, but isn't told its cause.
