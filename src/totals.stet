@@ -124,13 +124,6 @@ proof fn pile_after_edit(
   if end > 0 { pile_after_edit(parts, a, b, at, end - 1, level, measure) }
 }
 
-proof fn empty_pile(parts: [Part], counts: [Integer], end: Int, level: Level?, measure: Measure) {
-  require 0 <= end <= counts.size, every i in 0..end { counts[i].value() == 0 }
-  claim in_pile(parts, counts, end, level, measure) == 0
-
-  if end > 0 { empty_pile(parts, counts, end - 1, level, measure) }
-}
-
 // Once a pile has no assemblies left, all of a component's pieces are at its one position.
 proof fn pieces_in_pile(
   parts: [Part],
@@ -173,6 +166,8 @@ fn add_lines(
     level is none or (bill.parts.get(at) is some(:assembly(_, own, _)) and level == own)
   for done, line in lines {
     invariant every i in at..counts.size { counts[i].value() == (old counts)[i].value() }
+
+    // The pile has grown by just what the lines so far hold.
     invariant every measure: Measure {
       in_pile(parts, counts, parts.size, level, measure)
         == in_pile(parts, old counts, parts.size, level, measure)
@@ -229,8 +224,6 @@ fn unpack(bill: Bill, level: Level?) -> List<Integer> {
   var counts = List.filled(bill.parts.size, Integer.from_int(0))
   prove every measure: Measure {
     in_pile(bill.parts, counts, counts.size, level, measure) == 0
-  } by {
-    empty_pile(bill.parts, counts, counts.size, level, measure)
   }
 
   add_lines(bill, bill.parts.size, bill.top, Integer.from_int(1), level, edit counts)
