@@ -1,7 +1,10 @@
 # Notes
 
 ## Open questions
-None.
+- Should suppliers be able to check a spelling against names that they haven't used themselves? The
+  ticket for `GET /materials` opens it to anyone who's signed in, but even a bare name would tell a
+  supplier what a competitor has declared. Rule 1 comes first, so a supplier's list covers only its
+  own components. A list of preferred names, kept by designers, could help without that leak.
 
 ## Rules that must always hold
 1. A competitor can't learn my components or declarations, or even that they exist.
@@ -16,6 +19,10 @@ None.
 8. A report's figures are exact, and every piece counts at just one level, so the levels' weights add
    up to the total, overall and for each material.
 9. All that a draft ships exists, and suppliers learn nothing of any report.
+10. The list of materials has each name once, and paging through it while it's unchanged skips none
+    and repeats none.
+11. In that list, a component counts once for each material in its latest declaration, however often
+    it has been revised.
 
 ## Other rules
 - A supplier's name and a component's code are 1 to 64 ASCII letters, digits, `-`, `_` or `.`, don't
@@ -34,6 +41,11 @@ None.
   to four. A figure with more places is refused, and never rounded.
 - Declaring the current figures again makes no new revision. A declaration can't be withdrawn.
 - A revision reaches every design at once. Only a report can pin an earlier one.
+- A material's name is in use while some component's latest declaration lists it, even if no design
+  holds that component or its supplier's token is revoked. A revision that a report pins or was filed
+  with doesn't keep a name in use.
+- The list of materials answers with 10,000 components of 50 materials each. As in the other lists,
+  a `from` that isn't one of its cursors gets the first page.
 - Each supplier may have 10,000 components and 100,000 revisions. More gets 409, even a correction.
 - Suppliers are trusted not to fill the server. Each may use about 1 GB of memory, which is never
   freed. With less than that to spare for each, one can leave its competitors with 507s, and can
@@ -66,4 +78,4 @@ None.
   and files. One that's too large is refused, and stays a draft. A filing may take 20 s of CPU time,
   and save 64 MiB of totals, which 500,000 different materials can pass. That gets 413.
 - Every other write waits while a report is filed, for about a second at the size above. A supplier
-  could notice the wait, but isn't told its cause.
+  could notice the wait, but isn't told its cause. The owner has accepted that.
