@@ -8,6 +8,7 @@ import ./access
 import ./materials { Materials }
 import ./names { ComponentId, Title }
 import ./paging { Paging }
+import ./usage { Census, Usage }
 
 const max_components_per_supplier = 10_000
 const max_revisions_per_supplier = 100_000
@@ -169,6 +170,23 @@ fn Catalog.components_for(self, caller: SignedIn<Text>) -> store.Iter<(Text, Tex
 
   is_designer = caller.role == access.designer_role
   if is_designer { @components.all() } else { @components.all().under(caller.id) }
+}
+
+// Returns the first `room` material names after `after`, in the latest declarations of the
+// components that the caller may see.
+pub fn Catalog.materials_in_use(
+  self,
+  caller: SignedIn<Text>,
+  after: Text?,
+  room: Size,
+) -> List<Usage> {
+  var census = Census(after, room)
+  for (supplier, code) in @components_for(caller).keys() {
+    latest = @current(supplier, code) else continue
+    for each in latest.declaration.materials { census.count(each.material, supplier) }
+  }
+
+  census.found
 }
 
 // Lists a component's declarations, newest first.

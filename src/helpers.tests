@@ -5,7 +5,7 @@ import ./main
 
 fn token_of(name: Str) -> Text { "{name}-0123456789abcdef" }
 
-fn token_list(names: [Str]) -> Text { names.map(name => "{name}:{token_of(name)}").join(",") }
+pub fn token_list(names: [Str]) -> Text { names.map(name => "{name}:{token_of(name)}").join(",") }
 
 // Avocet and Bittern are the access test's suppliers.
 pub fn with_server(scene: fn()) {
@@ -26,10 +26,11 @@ pub fn put_component(client: TestClient, id: Str, name: Str = "A part") -> Reply
   client.put("/components/{id}", json.object().put("name", name).finish())
 }
 
-// Each row is a material, its grams and its recycled percentage, as in "PET 20.5 30".
+// Each row is a material, its grams and its recycled percentage, as in "PET film 20.5 30".
 pub fn put_declaration(client: TestClient, id: Str, rows: [Str]) -> Reply {
   materials = rows.map(row => {
-    [name, grams, percent] = row.split(' ').list() else panic("a row has three words")
+    (rest, some(percent)) = row.cut_last(' ') else panic("a row ends with a percentage")
+    (name, some(grams)) = rest.cut_last(' ') else panic("a row has grams after its name")
     "\{\"material\":{json.quote(name)},\"grams\":{grams},\"recycled_percent\":{percent}}"
   })
 

@@ -10,6 +10,7 @@ import ./access
 import ./assemblies
 import ./components
 import ./declarations
+import ./material_names
 import ./privacy
 import ./reports
 import ./summaries
@@ -23,6 +24,7 @@ fn add_routes(edit router: http.Router<Text>) {
 
   components.add_routes(edit router)
   declarations.add_routes(edit router)
+  material_names.add_routes(edit router)
   assemblies.add_routes(edit router)
   summaries.add_routes(edit router)
   reports.add_routes(edit router)

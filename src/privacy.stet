@@ -7,6 +7,7 @@ import ./access
 import ./catalog { Catalog }
 import ./components
 import ./declarations
+import ./material_names
 import ./materials { Materials }
 import ./names { ComponentId, Title }
 import ./paging { Paging }
@@ -16,6 +17,7 @@ pub const covered_routes: List<Text> = [
   "GET /components",
   "GET /components/:supplier/:code",
   "GET /components/:supplier/:code/revisions",
+  "GET /materials",
   "PUT /components/:supplier/:code",
   "PUT /components/:supplier/:code/declaration",
 ]
@@ -75,6 +77,19 @@ pub fn history_is_private(
 
   in_a = outcome(() => declarations.revisions_reply(a, caller, id, paging))
   in_b = outcome(() => declarations.revisions_reply(b, caller, id, paging))
+  proof_only(identical(in_a, in_b))
+}
+
+pub fn material_names_are_private(
+  a: Catalog,
+  b: Catalog,
+  caller: SignedIn<Text>,
+  paging: Paging,
+) -> ProofOnly<Bool> fails nothing {
+  claim if differ_only_in_secrets(a, b, caller.id, caller.role) { result }
+
+  in_a = outcome(() => material_names.list_reply(a, caller, paging))
+  in_b = outcome(() => material_names.list_reply(b, caller, paging))
   proof_only(identical(in_a, in_b))
 }
 
