@@ -6,7 +6,11 @@ import ./catalog { Catalog }
 import ./paging { PageReply, Paging }
 import ./state { database }
 
-pub fn add_routes(edit router: http.Router<Text>) { router.read("GET /materials", list) }
+pub fn add_routes(edit router: http.Router<Text>) {
+  // Each page reads every latest declaration. For 10,000 of the longest, that takes about all of a
+  // request's usual 250 ms, and past its limit a read has to wait behind other work.
+  router.with(http.Options { cpu: 1s }, group => group.read("GET /materials", list))
+}
 
 // A cursor has the last name of its page, in hex so that it can go in a URL as it is. The "m" tells
 // it from another list's.
