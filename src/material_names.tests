@@ -1,4 +1,5 @@
-import server/scenarios { Reply, TestClient, anonymous, start }
+import tasks
+import server/scenarios { Reply, TestClient, anonymous, kill, start }
 import ./helpers {
   add_assembly, add_report, declare, draft, put_component, put_declaration, signed_in, token_list,
   with_server,
@@ -145,5 +146,73 @@ test "a page can end on a name with any characters" {
     declare("acme/odd", rows.map(row => row[..]))
     expect pages_of(signed_in("acme"), 1).flat_map(page => page)
       == names.map(name => "{name} / 1 / acme")
+  })
+}
+
+type Supplier = bolt | acme2 | acme
+type Part = a | b | c
+type Stuff = tin | pet | paper | pe | glass
+type Stuffs = List<Stuff> where 1 <= it.size <= 4
+type Step = register(Supplier, Part) | declare(Supplier, Part, Stuffs) | crash
+type Steps = List<Step> where it.size <= 12
+type Few = Int where 1 <= it <= 4
+
+// A plain model of a caller's list, from what each component last declared.
+fn expected_for(caller: Str, latest: Map<(Supplier, Part), Stuffs>) -> List<Text> {
+  Stuff.all.sorted_by(stuff => stuff.name).filter_map(stuff => {
+    var suppliers = List<Text>()
+    for (supplier, _), stuffs in latest {
+      if stuffs.has(stuff) and (caller == "dana" or caller == supplier.name) {
+        suppliers.push(supplier.name)
+      }
+    }
+
+    if suppliers.is_empty() { return none }
+    "{stuff.name} / {suppliers.size} / {Set.of(suppliers).keys().sorted().join(" ")}"
+  })
+}
+
+test "everyone's pages agree with a plain model" (steps: Steps, limit: Few) {
+  with_server(() => {
+    var latest = Map<(Supplier, Part), Stuffs>()
+    for step in steps {
+      match step {
+        :register(supplier, part) => {
+          expect put_component(signed_in("dana"), "{supplier.name}/{part.name}").status() < 300
+        }
+        :declare(supplier, part, stuffs) => {
+          rows = Set.of(stuffs).map(stuff => "{stuff.name} 10 0")
+          declare("{supplier.name}/{part.name}", rows.map(row => row[..]))
+          latest[(supplier, part)] = stuffs
+        }
+        :crash => {
+          kill()
+          start([])
+        }
+      }
+
+      for caller in ["dana", "acme", "acme2", "bolt"] {
+        pages = pages_of(signed_in(caller), limit)
+        expected = expected_for(caller, latest)
+        expect pages.flat_map(page => page) == expected
+        expect pages.size == max(expected.size.ceil_div(limit), 1)
+      }
+    }
+  })
+}
+
+test "a list that races with revisions counts each component once" {
+  with_server(() => {
+    ids = ["acme/film", "bolt/wrap"]
+    for id in ids { declare(id, ["pe-ld 10 0"]) }
+    replies = simulate(only: [], () => tasks.map_index(3, i => {
+      if i == 2 { return signed_in("dana").get("/materials") }
+      put_declaration(signed_in(ids[i].cut('/').0), ids[i], ["ldpe 10 0"])
+    }))
+
+    expect items_of(replies[2]).join(", ") is "pe-ld / 2 / acme bolt"
+      | "ldpe / 1 / acme, pe-ld / 1 / bolt" | "ldpe / 1 / bolt, pe-ld / 1 / acme"
+      | "ldpe / 2 / acme bolt"
+    expect listed(signed_in("dana")) == ["ldpe / 2 / acme bolt"]
   })
 }

@@ -82,6 +82,26 @@ test "a supplier can't tell that a report of its component has been drafted, fil
   })
 }
 
+test "a supplier's list of materials shows nothing of a competitor's, on any page" {
+  set_time_limit(120s)
+  two_worlds.run(with_server, worlds => {
+    (acme, outsider) = (signed_in("acme"), signed_in("acme2"))
+    declare("acme2/cap", ["hdpe 1 0", "pet 1 0"])
+    declare("bolt/cap", ["glass 1 0", "ldpe 1 0"])
+    _ = put_component(acme, "acme/cap")
+    done = worlds.secretly(acme, [outsider], () => {
+      put_declaration(acme, "acme/cap", ["paper 1 0", "pet 1 0", "tin 1 0"])
+    })
+
+    expect done.status() == 200
+    for client in [outsider, signed_in("bolt")] {
+      cursor = client.get("/materials?limit=1").text_at("next")
+      rest = outsider.get("/materials?limit=2&from={cursor}")
+      expect rest.json_at("next") == "null" and not rest.contains("bolt")
+    }
+  })
+}
+
 type Letter = a | b | c
 type Rival = acme | bolt
 data RivalWrite { rival: Rival, code: Letter, revisions: Few }
