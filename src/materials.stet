@@ -40,6 +40,9 @@ pub fn normalize(sent: Materials) -> Materials {
   // Only the names' spelling and the order change. No figure is dropped, repeated or altered.
   claim if succeeds { is_permutation(result, sent.map(each => respelled(each))) }
 
+  // So a component counts once for each material.
+  claim if succeeds { result.all_distinct(each => each.material) }
+
   var materials = List<Material>()
   for at, each in sent {
     invariant materials == sent[..at].map(earlier => respelled(earlier))

@@ -11,6 +11,7 @@ import ./material_names
 import ./materials { Materials }
 import ./names { ComponentId, Title }
 import ./paging { Paging }
+import ./usage { Usage }
 
 // Before you list another route, add its proof below.
 pub const covered_routes: List<Text> = [
@@ -87,6 +88,21 @@ pub fn material_names_are_private(
   paging: Paging,
 ) -> ProofOnly<Bool> fails nothing {
   claim if differ_only_in_secrets(a, b, caller.id, caller.role) { result }
+
+  // Whichever page is asked for, both catalogs find the same names for it.
+  prove every of_a: [Usage] {
+    every of_b: [Usage] {
+      every after: Text? {
+        if differ_only_in_secrets(a, b, caller.id, caller.role)
+            and a.are_first_in_use(caller, of_a, after, paging.limit + 1)
+            and b.are_first_in_use(caller, of_b, after, paging.limit + 1) {
+          identical(of_a, of_b)
+        }
+      }
+    }
+  } by {
+    catalog.usages_agree(a, b, caller, of_a, of_b, after, paging.limit + 1)
+  }
 
   in_a = outcome(() => material_names.list_reply(a, caller, paging))
   in_b = outcome(() => material_names.list_reply(b, caller, paging))
