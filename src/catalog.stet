@@ -244,6 +244,11 @@ pub fn Catalog.materials_in_use(
     }
   }
 
+  // The walk gave just the components that the caller may see, in order.
+  prove entries.strictly_sorted((a, b) => (a.supplier, a.code) < (b.supplier, b.code))
+
+  // So these entries are the ones that the claim asks for.
+  prove @are_entries_for(caller, entries)
   census.found
 }
 
@@ -438,14 +443,6 @@ proof fn entries_agree(
   require caller.role == access.supplier_role, a.agrees_with(b, caller.id)
   require a.are_entries_for(caller, in_a), b.are_entries_for(caller, in_b)
   claim identical(in_a, in_b)
-
-  prove every entry in in_a {
-    any other in in_b { identical(entry, other) }
-  }
-
-  prove every entry in in_b {
-    any other in in_a { identical(entry, other) }
-  }
 
   same_members_sorted(in_a, in_b, (x, y) => (x.supplier, x.code) < (y.supplier, y.code))
 }

@@ -165,6 +165,7 @@ fn add_lines(
   keeps_pieces =
     level is none or (bill.parts.get(at) is some(:assembly(_, own, _)) and level == own)
   for done, line in lines {
+    // Only the parts before this one are added to.
     invariant every i in at..counts.size { counts[i].value() == (old counts)[i].value() }
 
     // The pile has grown by just what the lines so far hold.
@@ -228,6 +229,7 @@ fn unpack(bill: Bill, level: Level?) -> List<Integer> {
 
   add_lines(bill, bill.parts.size, bill.top, Integer.from_int(1), level, edit counts)
   for at, part in reverse bill.parts {
+    // Unpacking an assembly leaves the pile with just as much in it.
     invariant every measure: Measure {
       in_pile(bill.parts, counts, counts.size, level, measure) == in_all(bill, level, measure)
     }

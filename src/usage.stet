@@ -94,9 +94,6 @@ pub proof fn has_one_answer(a: [Usage], b: [Usage], listings: [Listing], after: 
     names_agree(a, b, listings, after, room, i + 1)
     same_members_sorted(a[i].suppliers, b[i].suppliers, (x, y) => x < y)
   }
-
-  prove if a.size < b.size { false } by { is_listed(b[a.size], listings) }
-  prove if b.size < a.size { false } by { is_listed(a[b.size], listings) }
 }
 
 proof fn names_agree(a: [Usage], b: [Usage], listings: [Listing], after: Text?, room: Int, n: Int) {
@@ -108,8 +105,6 @@ proof fn names_agree(a: [Usage], b: [Usage], listings: [Listing], after: Text?, 
     names_agree(a, b, listings, after, room, n - 1)
     is_listed(a[n - 1], listings)
     is_listed(b[n - 1], listings)
-    prove not (a[n - 1].material < b[n - 1].material)
-    prove not (b[n - 1].material < a[n - 1].material)
   }
 }
 
