@@ -81,3 +81,52 @@ README.md or NOTES.md names each of these gaps. I tried them, and they could hur
 - A data file that was halved, emptied, altered or removed, each of which stopped it starting. One
   with its last 300 bytes cut off started without those writes, and logged the cut. Replacing the file
   while it ran got writes a 503. A linked folder worked, and a second server on it was refused.
+
+## 2027-01-07, at 3014019
+
+I looked where the review above didn't, and found no new bug. The code hasn't changed since then, so
+its two bugs are still open. I didn't run them again.
+
+### For the owner to decide
+
+README.md or NOTES.md names each of these gaps, and the review above lists none of them. I tried them,
+and they could hurt a user.
+- **A declaration on the wrong component can't be taken back.** Acme sent 1 g of PET for its
+  undeclared pallet `base`, as a slip in the code would. Deleting that got 405, and an empty list 400,
+  so it can't say "not known yet" again. Dana's draft, which had been refused as incomplete, then filed.
+- **Packaging that a designer forgets passes for zero.** A pallet of 100 packs, with no component of
+  its own, was complete and filed with 0 g at pallet level. NOTES.md allows that, but SPEC.md has "each
+  level adding packaging of its own".
+- **A filed report doesn't keep what was shipped.** Its shipments are only ids and quantities. Once
+  Dana had edited and deleted the pallet, the report had neither its name nor its design. The totals
+  and the components' counts are kept.
+- **Registering a code that's taken renames that component.** Dana registered a "Cap" under the code
+  of Acme's bottle, and got 200 in place of 201. Acme's name for it was gone, and the "Cap" had the
+  bottle's declaration.
+- **Turkish capitals make a second material.** "ALÜMİNYUM" and "Alüminyum" are stored as two names,
+  and so are "KAĞIT" and "Kağıt", even within one declaration. That's Unicode's usual case folding.
+
+Also, README.md says nothing of backups, though filed figures have to be shown years later. The server
+logs at startup that it knows of none.
+
+### What I tried, in the built server
+- **Upgrades.** Data from the builds at 47df87d and bb9bfd7 opened with the same replies, and held
+  assemblies were still protected. Names that the first of those stored with a zero-width or a double
+  space are listed as stored. Both builds refused to start on data with a report, and lost none of it.
+- **Interruptions.** Eight filings of 500,000 materials, cut off by a hang-up, SIGTERM or a kill, and
+  then retried, each ended with the draft's totals. Eight kills while the journal was being rewritten
+  lost nothing. A data file that couldn't grow got writes a 507, and they resumed once it could.
+- **Retries.** A declaration that changed nothing, repeated after a later revision and a kill, didn't
+  undo that revision. I also tried eight filings at once under one key, a draft of 2,000 shipments and
+  2,000 pins, one key from two suppliers, and a designer's key after they became a supplier.
+- **Load.** 40 totals at once, a supplier with 300 connections listing materials while others wrote
+  and filed, and 23 refused filings in a row. Under limits of 128 MB to 1 GB, totals that didn't fit
+  were refused, and the server stayed up.
+- **Sizes.** Reports of 2,000 pallets over 120,000 assemblies, or over 2 million lines, totaled and
+  filed in under a second. 10,000 levels, each with its own component, gave the exact weight. Pages of
+  very large components, assemblies and reports left nothing out, nor did deleting rows while paging.
+- **Input.** About 40,000 characters in a material's name, each in both cases and decomposed, with
+  every stored name sent back unchanged. Exponents, overflowing figures and pins, repeated and misspelled
+  fields, half-sent bodies, two tokens in one request, and malformed lists of tokens.
+- **Privacy.** A supplier got the same status, headers and body for a competitor's component, an unused
+  code and an unknown supplier, including by HEAD and OPTIONS and with bad input.
