@@ -33,13 +33,18 @@ def running(**settings):
         vars(local).clear()  # The next server needs a new connection.
 
 
-def call(caller, method, path, body=None, headers={}):
-    """Returns the reply's JSON, and fails unless the request succeeded."""
+def send(caller, method, path, body=None, headers={}):
+    """Returns the reply's status and its body."""
     if not hasattr(local, "connection"):
         local.connection = http.client.HTTPConnection("127.0.0.1", os.environ["PORT"], timeout=60)
     sent = {"authorization": f"Bearer {token_of(caller)}", "content-type": "application/json"}
     local.connection.request(method, path, body and body.encode(), sent | headers)
     response = local.connection.getresponse()
-    text = response.read()
-    assert response.status in (200, 201), (caller, method, path, response.status, text[:200])
+    return response.status, response.read()
+
+
+def call(caller, method, path, body=None, headers={}):
+    """Returns the reply's JSON, and fails unless the request succeeded."""
+    status, text = send(caller, method, path, body, headers)
+    assert status in (200, 201), (caller, method, path, status, text[:200])
     return json.loads(text)
