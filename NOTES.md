@@ -51,8 +51,8 @@
   freed. With less than that to spare for each, one can leave its competitors with 507s, and can
   tell roughly how full the server was.
 - A write that repeats its `Idempotency-Key` within a day isn't done again, and gets the first
-  reply. If that was a component's or a declaration's of over 2,000 bytes, it gets 409
-  `already_done`.
+  reply. For a report or an assembly, that holds however long the reply or full the server. If it was
+  a component's or a declaration's of over 2,000 bytes, it gets 409 `already_done`.
 - An assembly has at least one line, and at most 200 of components and 200 of assemblies. A quantity
   is a whole number from 1 to 1,000,000,000. Lines for the same thing add up.
 - An assembly can hold others of its own level (a multipack, an inner case), to any depth.

@@ -7,7 +7,7 @@ import server/verbs { Verbs }
 import ./access { Designer }
 import ./designs { Assembly }
 import ./paging { PageReply, Paging }
-import ./state { database }
+import ./state { database, write_as, write_with_receipt }
 
 pub fn add_routes(edit router: http.Router<Text>) {
   router.read("GET /assemblies", list)
@@ -39,22 +39,32 @@ fn show(designer: Designer, request: Request, id: Str) -> AssemblyReply {
 }
 
 fn create(designer: Designer, request: Request, assembly: Assembly) -> Response {
-  database.write(request, designer, (state, tx) => {
-    id = tx.new_id()
-    state.designs.add(tx, state.catalog, id, assembly)
-    Created(assembly_reply(id, assembly)).respond()
-  })
+  write_with_receipt(
+    request,
+    designer,
+    (state, tx) => {
+      id = tx.new_id()
+      state.designs.add(tx, state.catalog, id, assembly)
+      id
+    },
+    id => Created(assembly_reply(id, assembly)).respond(),
+  )
 }
 
 fn update(designer: Designer, request: Request, id: Str, assembly: Assembly) -> Response {
-  database.write(request, designer, (state, tx) => {
-    state.designs.replace(tx, state.catalog, id, assembly)
-    http.json_of(200, assembly_reply(id, assembly))
-  })
+  write_with_receipt(
+    request,
+    designer,
+    (state, tx) => {
+      state.designs.replace(tx, state.catalog, id, assembly)
+      id
+    },
+    _ => http.json_of(200, assembly_reply(id, assembly)),
+  )
 }
 
 fn delete(designer: Designer, request: Request, id: Str) -> Response {
-  database.write(request, designer, (state, tx) => {
+  write_as(request, designer, (state, tx) => {
     if state.ledger.ships(tx, id) {
       fail error.conflict("a draft report ships this assembly", code: "in_use")
     }

@@ -10,7 +10,7 @@ import ./access { Designer }
 import ./bills { Scope }
 import ./ledger { Draft, Pins, Report, Shipments }
 import ./paging { PageReply, Paging }
-import ./state { State, database }
+import ./state { State, database, write_as, write_with_receipt }
 import ./summaries { Summary }
 import ./totals { Bill }
 
@@ -79,22 +79,32 @@ fn show(designer: Designer, request: Request, id: Str) -> ReportReply {
 }
 
 fn create(designer: Designer, request: Request, draft: Draft) -> Response {
-  database.write(request, designer, (state, tx) => {
-    id = tx.new_id()
-    state.ledger.add(tx, state.designs, state.catalog, id, draft)
-    Created(report_reply(id, Report { contents: draft })).respond()
-  })
+  write_with_receipt(
+    request,
+    designer,
+    (state, tx) => {
+      id = tx.new_id()
+      state.ledger.add(tx, state.designs, state.catalog, id, draft)
+      id
+    },
+    id => Created(report_reply(id, Report { contents: draft })).respond(),
+  )
 }
 
 fn update(designer: Designer, request: Request, id: Str, draft: Draft) -> Response {
-  database.write(request, designer, (state, tx) => {
-    state.ledger.replace(tx, state.designs, state.catalog, id, draft)
-    http.json_of(200, report_reply(id, Report { contents: draft }))
-  })
+  write_with_receipt(
+    request,
+    designer,
+    (state, tx) => {
+      state.ledger.replace(tx, state.designs, state.catalog, id, draft)
+      id
+    },
+    _ => http.json_of(200, report_reply(id, Report { contents: draft })),
+  )
 }
 
 fn delete(designer: Designer, request: Request, id: Str) -> Response {
-  database.write(request, designer, (state, _) => {
+  write_as(request, designer, (state, _) => {
     state.ledger.remove(id)
     http.empty(204)
   })
@@ -184,7 +194,16 @@ fn file_as_it_stands(edit state: State, tx: Tx, designer: Designer, id: Str) -> 
 }
 
 fn file(designer: Designer, request: Request, id: Str) -> Response {
-  database.write(request, designer, (state, tx) => {
-    http.json_of(200, report_reply(id, file_as_it_stands(edit state, tx, designer, id)))
-  })
+  write_with_receipt(
+    request,
+    designer,
+    (state, tx) => {
+      _ = file_as_it_stands(edit state, tx, designer, id)
+      id
+    },
+    _ => {
+      filed = database.state().ledger.find(designer, id) else panic("a filed report stays")
+      http.json_of(200, report_reply(id, filed))
+    },
+  )
 }
