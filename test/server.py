@@ -3,6 +3,7 @@ import contextlib
 import http.client
 import json
 import os
+import signal
 import subprocess
 import threading
 
@@ -14,8 +15,8 @@ def token_of(name):
 
 
 @contextlib.contextmanager
-def running(**settings):
-    """Acme and Bolt are its suppliers, and Dana is its designer."""
+def running(stop=signal.SIGKILL, **settings):
+    """Acme and Bolt are its suppliers, and Dana is its designer. `stop` is what ends it."""
     env = os.environ | settings | {
         "SUPPLIER_TOKENS": f"acme:{token_of('acme')},bolt:{token_of('bolt')}",
         "DESIGNER_TOKENS": f"dana:{token_of('dana')}",
@@ -28,7 +29,7 @@ def running(**settings):
         assert server.stdout.readline(), "the server didn't start"
         yield
     finally:
-        server.kill()
+        server.send_signal(stop)
         server.wait()
         vars(local).clear()  # The next server needs a new connection.
 
