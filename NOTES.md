@@ -23,6 +23,7 @@
     and repeats none.
 11. In that list, a component counts once for each material in its latest declaration, however often
     it has been revised.
+12. Whatever the server has accepted, it can restart with the same settings and show all of it.
 
 ## Other rules
 - A supplier's name and a component's code are 1 to 64 ASCII letters, digits, `-`, `_` or `.`, don't

@@ -52,10 +52,10 @@ pub Shippers is store.Indexes<Text, Report> {
   }
 }
 
-// A report has a row in `totals` once it's filed.
+// A report has a row in `totals` once it's filed. Those are large and never go, so they're on disk.
 pub type Ledger {
   reports: store.Table<Text, Report, store.InMemory, Shippers> = store.Table(),
-  totals: store.Table<Text, Frozen<Summary>> = store.Table(),
+  totals: store.Table<Text, Frozen<Summary>, store.OnDisk> = store.Table(),
 }
 
 pub Ledger is store.Tables

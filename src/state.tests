@@ -4,6 +4,7 @@ import system { FakeDisk }
 import tasks
 import server/http
 import server/saved_state
+import server/saved_state_disk
 import ./access
 import ./designs { Assembly, AssemblyLine, ComponentLine, Level }
 import ./names { Code, ComponentId }
@@ -52,7 +53,7 @@ fn save_within(cpu: Duration, change: saved_state.Edit<State>) {
 
 test "a designer's change is quick, however many higher levels use what it changes" {
   level = each(Level.case, :pallet)
-  with saved_state.Store = database.open_in("data") {
+  with saved_state.Store = saved_state_disk.open_in(database, "data") {
     save_within(1m, (it, tx) => use_widely(edit it, tx, level))
 
     edits: List<(Text, Level)> = [
