@@ -39,6 +39,8 @@ fn main() {
   directory = access.Directory.from_settings()
   http_config = http.Config {
     max_body: 262_144,
+    // Any write may have to rewrite a part of the journal, and that can hold 64 MiB of totals.
+    cpu: 1s,
     staff_role: access.designer_role,
     logged_params: ["supplier", "code", "id"],
   }

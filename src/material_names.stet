@@ -8,8 +8,8 @@ import ./state { database }
 import ./usage { Listing, Usage }
 
 pub fn add_routes(edit router: http.Router<Text>) {
-  // Each page reads every latest declaration. For 10,000 of the longest, that takes about all of a
-  // request's usual 250 ms, and past its limit a read has to wait behind other work.
+  // Each page reads every latest declaration. For 10,000 of the longest, that takes about 250 ms,
+  // and past its limit a read has to wait behind other work.
   router.with(http.Options { cpu: 1s }, group => group.read("GET /materials", list))
 }
 
