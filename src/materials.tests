@@ -16,7 +16,20 @@ const unseen: List<Text> = [
 ]
 
 const gaps: List<Text> = [" ", "  ", "\t", "\r\n", "\u{a0}", "\u{202f}", "\u{3000}"]
-const names: List<Text> = ["pet", "kraft paper", "papier recyclé", "pe-ld 04", "ガラス", ""]
+const dashes = "-\u{2010}\u{2011}\u{2012}\u{2013}\u{2014}\u{2015}\u{2212}\u{ff0d}"
+const ways_to_write_i: List<Text> = ["i", "I", "İ", "ı", "i\u{307}", "I\u{307}", "Ｉ\u{307}"]
+
+const names: List<Text> = [
+  "pet",
+  "kraft paper",
+  "papier recyclé",
+  "pe-ld 04",
+  "ガラス",
+  "kağit",
+  "alüminyum",
+  "!(pe/pa)~",
+  "",
+]
 
 // Returns none if the name is refused.
 fn stored_name(sent: Str) -> Text? {
@@ -35,6 +48,13 @@ fn retyped(name: Str, choices: [u8]) -> Text {
     if choice % 3 == 1 { typed.add(unseen[choice % unseen.size]) }
     if c == ' ' {
       typed.add(gaps[choice % gaps.size])
+    } else if c == '-' {
+      typed.push_char(dashes.char_list()[choice % dashes.char_count()])
+    } else if c == 'i' {
+      typed.add(ways_to_write_i[choice % ways_to_write_i.size])
+    } else if c is '!'..='~' and choice % 5 == 2 {
+      wide = Char.of(u32(0xff01 + Int(c) - 0x21)) else panic("that's a full-width form")
+      typed.add(if choice % 2 == 1 { unicode.upper("{wide}") } else { "{wide}" })
     } else {
       typed.add(if choice % 2 == 1 { unicode.upper(unicode.nfd("{c}")) } else { "{c}" })
     }
@@ -54,7 +74,46 @@ test "a stored name can be seen, and is the same material when it's sent again" 
 }
 
 test "names that look different stay apart" {
-  for name in ["pe t", "pét", "pet-g", "petg", "r-pet", "pet 1"] {
+  for name in ["pe t", "pét", "pet-g", "petg", "r-pet", "pet 1", "рет", "ż", "í", "ị", "j\u{307}"] {
     expect stored_name(name) == name
+  }
+}
+
+// Letters, and marks that go above, below and through them. Drawn text seldom has these together.
+const pieces = "iIİıＩｉﬁíịįz\u{307}\u{301}\u{323}\u{328}\u{334}\u{200b} "
+
+test "a name's marks can be composed or not, and its stored form is final" (choices: [u8; 5]) {
+  sent = choices.map(choice => "{pieces.char_list()[choice % pieces.char_count()]}").join("")
+  stored = stored_name(sent)
+  expect stored_name(unicode.nfd(sent)) == stored and stored_name(unicode.nfc(sent)) == stored
+  if stored is some(name) {
+    expect stored_name(name) == name and not name.contains("i\u{307}") and not name.contains("ı")
+  }
+}
+
+test "an i loses its dot and keeps its other marks" {
+  way = each(0..ways_to_write_i.size)
+  for (mark, name) in [("\u{301}", "í"), ("\u{323}", "ị"), ("\u{307}", "i")] {
+    expect stored_name(ways_to_write_i[way] + mark) == name
+  }
+}
+
+test "just the listed characters count as others, and the rest only have their case folded" {
+  for code in 0x21..0x1_0000 {
+    c = Char.of(u32(code)) else continue
+    if c.is_space() or c.is_unsafe_to_print() or unicode.is_default_ignorable(c) { continue }
+
+    expect stored_name("{c}") == match code {
+      0x2010..=0x2015 | 0x2212 => "-"
+      0xff01..=0xff5e => unicode.lower(unicode.nfkc("{c}"))
+      0x130 | 0x131 => "i"
+      else => unicode.name_key("{c}")
+    }
+  }
+}
+
+test "a name's length is that of its stored form" {
+  for wide in ["Ｐ", "İ", "\u{2011}"] {
+    expect stored_name(wide.repeat(100))?.size == 100 and stored_name(wide.repeat(101)) is none
   }
 }
