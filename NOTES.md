@@ -35,9 +35,11 @@
   It's never deleted. If that supplier's token is revoked, it stays in designs but can't be renamed.
 - Designers see every supplier's declarations, but can't make one.
 - A declaration has 1 to 50 materials, each listed once. A material's name is free text. It's kept
-  with its case folded, single spaces between its words, and no invisible or control characters, and
-  then has to be 1 to 100 bytes. So "PET" is "pet", and "Weißblech" is "weissblech". Synonyms aren't
-  merged, and nor are look-alike letters from different alphabets.
+  with its case folded, single spaces between its words, and no invisible or control characters. So
+  "PET" is "pet", and "Weißblech" is "weissblech".
+- In that name, U+2010 to U+2015 and U+2212 become "-", and U+FF01 to U+FF5E count as their ASCII
+  characters. "İ", "ı", and an "i" or "I" with U+0307 become "i", and keep any other accent. The
+  result has to be 1 to 100 bytes, and is what may not be listed twice.
 - A material weighs over 0 and up to 10,000,000 g, to six places, and its recycled percentage has up
   to four. A figure with more places is refused, and never rounded.
 - Declaring the current figures again makes no new revision. A declaration can't be withdrawn.
