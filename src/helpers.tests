@@ -39,7 +39,7 @@ pub fn put_declaration(client: TestClient, id: Str, rows: [Str]) -> Reply {
 
 // Returns an assembly's JSON. Each line has a quantity, after a component's "supplier/code" or an
 // assembly's id.
-pub fn design(level: Str, lines: [(Text, Int)]) -> Text {
+pub fn design(level: Str, lines: [(Text, Int)], name: Str? = none) -> Text {
   var components = List<Text>(), assemblies = List<Text>()
   for (id, quantity) in lines {
     line = json.object().put("quantity", quantity)
@@ -51,7 +51,7 @@ pub fn design(level: Str, lines: [(Text, Int)]) -> Text {
   }
 
   lists = "\"components\":[{components.join(",")}],\"assemblies\":[{assemblies.join(",")}]"
-  "\{\"name\":\"A {level}\",\"level\":\"{level}\",{lists}}"
+  "\{\"name\":{json.quote(name else "A {level}")},\"level\":\"{level}\",{lists}}"
 }
 
 // Returns the new assembly's id.

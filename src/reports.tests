@@ -263,6 +263,30 @@ test "a filed report holds nothing up, and reads the same whatever happens next"
   })
 }
 
+test "a filed report keeps the name and level that each shipment had when it was filed" {
+  with_server(() => {
+    dana = signed_in("dana")
+    declare("bolt/film", ["LDPE 10 0"])
+    pack = dana.post("/assemblies", design("pack", [("bolt/film", 1)], "Pouch")).text_at("id")
+    spring = design("pallet", [(pack, 100)], "Spring pallet")
+    pallet = dana.post("/assemblies", spring).text_at("id")
+    report = add_report(dana, draft([(pallet, 3), (pack, 5)]))
+    (first, second) = ("\"id\":\"{pallet}\",\"quantity\":3", "\"id\":\"{pack}\",\"quantity\":5")
+    expect dana.get(report).json_at("shipments") == "[\{{first}},\{{second}}]"
+
+    expect dana.put("/assemblies/{pallet}", spring.replace("Spring", "Summer")).status() == 200
+    shipped = "[\{{first},\"name\":\"Summer pallet\",\"level\":\"pallet\"},"
+      + "\{{second},\"name\":\"Pouch\",\"level\":\"pack\"}]"
+    expect dana.post("{report}/file", "").json_at("shipments") == shipped
+
+    expect dana.delete("/assemblies/{pallet}").status() == 204
+    expect dana.put("/assemblies/{pack}", design("pack", [("bolt/film", 1)], "Bag")).status() == 200
+    start([])
+    expect dana.get(report).json_at("shipments") == shipped
+    expect totals_of(report).text_at("total.grams") == "3050"
+  })
+}
+
 test "a supplier gets the same 403 from every route, for any report or none" {
   with_server(() => {
     (goods, dana, acme) = (set_up(), signed_in("dana"), signed_in("acme"))
