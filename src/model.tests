@@ -1,6 +1,7 @@
 // Compares the server with a plain model, which lists an assembly's pieces one by one. The model
 // calls none of the server's code.
 import decimal
+import json
 import server/scenarios { Reply, kill, start }
 import ./helpers {
   add_assembly, design, draft, put_component, put_declaration, signed_in, with_server,
@@ -41,8 +42,9 @@ type Model {
   revisions: Map<Int, Int> = Map(),
   history: Map<(Int, Int), List<Layer>> = Map(),
   contents: List<Contents>,
+  names: List<Text>,
   draft: (Text, Plan)? = none,     // with its path
-  filed: Map<Text, Text> = Map(),  // each one's totals as they first read, by its path
+  filed: Map<Text, Text> = Map(),  // how each one and its totals first read, by their paths
 }
 
 fn Model.pieces(self, thing: Thing) -> List<Int> {
@@ -188,7 +190,22 @@ fn ship(edit model: Model, ids: [Text], plan: Plan) {
   }
 }
 
-fn file(edit model: Model, levels: [Str]) {
+fn expect_shipments(reply: Reply, model: Model, levels: [Str], ids: [Text], plan: Plan) {
+  is_filed = reply.text_at("status") == "filed"
+  expect reply.int_at("shipments.size") == plan.shipments.size
+  for at, (slot, quantity) in plan.shipments {
+    line = json.object().put("id", ids[slot]).put("quantity", Int(quantity))
+    shown = if is_filed {
+      line.put("name", model.names[slot]).put("level", levels[slot])
+    } else {
+      line
+    }
+
+    expect reply.json_at("shipments.{at}") == shown.finish()
+  }
+}
+
+fn file(edit model: Model, levels: [Str], ids: [Text]) {
   (path, plan) = model.draft else return
   reply = signed_in("eli").post("{path}/file", "")
   if plan.pieces(model).any(piece => not model.declared.has(piece)) {
@@ -197,9 +214,11 @@ fn file(edit model: Model, levels: [Str]) {
   }
 
   expect reply.status() == 200
+  expect_shipments(reply, model, levels, ids, plan)
   totals = signed_in("dana").get("{path}/totals")
   expect_report(totals, model, levels, plan)
-  model.filed[path] = totals.body
+  model.filed[path] = reply.body
+  model.filed["{path}/totals"] = totals.body
   model.draft = none
 }
 
@@ -225,9 +244,10 @@ fn expect_agreement(levels: [Str], actions: [Action]) {
   var ids = List.filled_by(4, slot => add_assembly(dana, levels[slot], [(parts[slot], 1)]))
   var model = Model {
     contents: [[(:part(0), 1)], [(:part(1), 1)], [(:part(2), 1)], [(:part(3), 1)]],
+    names: levels.map(level => "A {level}"),
   }
 
-  for action in actions {
+  for step, action in actions {
     match action {
       :declare(slot, layers) => declare(edit model, slot, layers)
       :fill(slot, contents) => {
@@ -240,9 +260,13 @@ fn expect_agreement(levels: [Str], actions: [Action]) {
           ((thing, _)) => thing is :assembly(at) and rank(levels[at]) > rank(levels[slot])
         )
         is_cycle = contents.any(((thing, _)) => model.reaches(thing, slot))
-        status = dana.put("/assemblies/{ids[slot]}", design(levels[slot], lines)).status()
+        name = "Design {step}"
+        status = dana.put("/assemblies/{ids[slot]}", design(levels[slot], lines, name)).status()
         expect status == if is_too_high { 422 } else if is_cycle { 409 } else { 200 }
-        if status == 200 { model.contents[slot] = contents }
+        if status == 200 {
+          model.contents[slot] = contents
+          model.names[slot] = name
+        }
       }
       :recreate(slot) => {
         is_held = model.contents.any(lines => lines.any(((thing, _)) => thing == :assembly(slot)))
@@ -251,10 +275,11 @@ fn expect_agreement(levels: [Str], actions: [Action]) {
         if not is_held {
           ids[slot] = add_assembly(dana, levels[slot], [(parts[slot], 1)])
           model.contents[slot] = [(:part(slot), 1)]
+          model.names[slot] = "A {levels[slot]}"
         }
       }
       :ship(plan) => ship(edit model, ids, plan)
-      :file => file(edit model, levels)
+      :file => file(edit model, levels, ids)
       :crash => {
         kill()
         start([])
@@ -270,10 +295,11 @@ fn expect_agreement(levels: [Str], actions: [Action]) {
     }
 
     if model.draft is some((path, plan)) {
+      expect_shipments(dana.get(path), model, levels, ids, plan)
       expect_report(dana.get("{path}/totals"), model, levels, plan)
     }
 
-    for path, totals in model.filed { expect dana.get("{path}/totals").body == totals }
+    for path, body in model.filed { expect dana.get(path).body == body }
   }
 }
 
