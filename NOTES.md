@@ -76,7 +76,8 @@
 - In a report, a piece counts at the level of the assembly that directly lists it.
 - An assembly can't be deleted while a draft ships it. A filed report holds nothing up, so its
   shipments may name assemblies that are gone. A correction is a new report.
-- Filing fixes the totals as they are at that moment, with components' names, counts and revisions.
+- Filing fixes the totals as they are at that moment, with components' names, counts and revisions,
+  and each shipment's `name` and `level`.
 - A report of 2,000 different pallets, with 10,000 components of 100 materials between them, totals
   and files. One that's too large is refused, and stays a draft. A filing may take 20 s of CPU time,
   and save 64 MiB of totals, which 500,000 different materials can pass. That gets 413.

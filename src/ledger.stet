@@ -7,7 +7,7 @@ import server/saved_state { Tx }
 import server/store
 import ./access { Designer }
 import ./catalog { Catalog }
-import ./designs { AssemblyLine, Designs }
+import ./designs { AssemblyLine, Designs, Level }
 import ./names { Code, ComponentId, Title }
 import ./paging { Paging }
 import ./summaries { Summary }
@@ -31,7 +31,11 @@ pub data Draft {
 
 pub Draft is Json
 
-pub data Filing { at: Moment, by: Text }
+// What a shipment's assembly was when its report was filed.
+pub data Label { name: Title, level: Level }
+
+// `labels` has one for each shipment, in order. It's empty if the build that filed it kept none.
+pub data Filing { at: Moment, by: Text, labels: List<Label> = [] }
 
 // `filing` is none while it's a draft.
 pub data Report { contents: Draft, filing: Filing? = none }
@@ -185,22 +189,51 @@ pub fn Ledger.remove(edit self, id: Str) {
   @reports.remove(id)
 }
 
-pub fn Ledger.file(edit self, tx: Tx, id: Str, totals: Frozen<Summary>) -> Report {
+pub spec fn Draft.has_labels(self, labels: [Label], designs: Designs) -> Bool {
+  labels.size == @shipments.size and every at, line in @shipments {
+    designs.row(line.id) is some(assembly)
+      and labels[at].name == assembly.name
+      and labels[at].level == assembly.level
+  }
+}
+
+fn Draft.labels(self, designer: Designer, designs: Designs) -> List<Label> {
+  claim @has_labels(result, designs)
+
+  @shipments.map(line => {
+    assembly = designs.find(designer, line.id) else panic("all that a draft ships exists")
+    Label { name: assembly.name, level: assembly.level }
+  })
+}
+
+pub fn Ledger.file(
+  edit self,
+  tx: Tx,
+  designer: Designer,
+  designs: Designs,
+  id: Str,
+  totals: Frozen<Summary>,
+) -> Report {
   claim succeeds == ((old self).is_draft(id) and totals.complete)
   claim if succeeds {
     @row(id) == result
       and result.contents == (old self).row(id)?.contents
-      and result.filing == Filing { at: tx.now, by: tx.user_id }
+      and result.filing is some(filing)
+      and filing.at == tx.now
+      and filing.by == tx.user_id
+      and result.contents.has_labels(filing.labels, designs)
       and @totals_row(id) == totals
       and @reports.differs_only_at(old @reports, id)
       and @totals.differs_only_at(old @totals, id)
   }
 
-  report = Report { contents: @draft(id), filing: Filing { at: tx.now, by: tx.user_id } }
+  contents = @draft(id)
   if not totals.complete {
     fail error.conflict("some of its components have no declaration", code: "incomplete")
   }
 
+  labels = contents.labels(designer, designs)
+  report = Report { contents, filing: Filing { at: tx.now, by: tx.user_id, labels } }
   @reports.put(id, report)
   @totals.insert(id, totals)
   report

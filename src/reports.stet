@@ -8,7 +8,8 @@ import server/saved_state { Tx }
 import server/verbs { Verbs }
 import ./access { Designer }
 import ./bills { Scope }
-import ./ledger { Draft, Pins, Report, Shipments }
+import ./designs { Level }
+import ./ledger { Draft, Pins, Report }
 import ./paging { PageReply, Paging }
 import ./state { State, database, write_as, write_with_receipt }
 import ./summaries { Summary }
@@ -60,11 +61,19 @@ fn heading_of(id: Str, report: Report) -> Heading {
   }
 }
 
-data ReportReply is Json { heading: Flat<Heading>, shipments: Shipments, pins: Pins }
+// A shipment that has no label is sent without `name` and `level`.
+data ShipmentReply { id: Text, quantity: Int, name: Text?, level: Level? }
+
+data ReportReply is Json { heading: Flat<Heading>, shipments: List<ShipmentReply>, pins: Pins }
 
 fn report_reply(id: Str, report: Report) -> ReportReply {
-  Draft { shipments, pins, .. } = report.contents
-  ReportReply { heading: Flat(heading_of(id, report)), shipments, pins }
+  shipments = List.filled_by(report.contents.shipments.size, at => {
+    line = report.contents.shipments[at]
+    label = report.filing?.labels.get(at)
+    ShipmentReply { id: line.id, quantity: line.quantity, name: label?.name, level: label?.level }
+  })
+
+  ReportReply { heading: Flat(heading_of(id, report)), shipments, pins: report.contents.pins }
 }
 
 fn list(designer: Designer, request: Request, paging: Paging) -> PageReply<Heading> {
@@ -187,10 +196,12 @@ fn file_as_it_stands(edit state: State, tx: Tx, designer: Designer, id: Str) -> 
     state.ledger.row(id) == result
       and state.ledger.totals_row(id) is some(kept)
       and are_totals_of(kept.value, old state, result.contents)
+      and result.filing is some(filing)
+      and result.contents.has_labels(filing.labels, (old state).designs)
   }
 
   summary = totals_today(state, designer, state.ledger.find_draft(designer, id))
-  state.ledger.file(tx, id, Frozen.of(summary))
+  state.ledger.file(tx, designer, state.designs, id, Frozen.of(summary))
 }
 
 fn file(designer: Designer, request: Request, id: Str) -> Response {

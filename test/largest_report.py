@@ -55,7 +55,7 @@ def add_level(level, count, inner):
 
     def add(i):
         return call("dana", "POST", "/assemblies", json.dumps({
-            "name": level,
+            "name": level.ljust(200, "\x01"),  # JSON takes six bytes for each of these.
             "level": level,
             "components": [{"supplier": "acme", "code": c, "quantity": MOST} for c in share(CODES, i)],
             "assemblies": [{"id": id, "quantity": MOST} for id in share(inner, i)],
@@ -105,5 +105,6 @@ with running():
 
 with running():
     assert call(*filing) == filed == call("dana", "GET", report)
+    assert [line["level"] for line in filed["shipments"]] == ["pallet"] * PALLETS
     kept = timed("read what was filed", "dana", "GET", f"{report}/totals")
     assert kept == totals | {"status": "filed", "filed_at": filed["filed_at"], "filed_by": "dana"}
