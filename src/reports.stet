@@ -204,17 +204,13 @@ fn file_as_it_stands(edit state: State, tx: Tx, designer: Designer, id: Str) -> 
   state.ledger.file(tx, designer, state.designs, id, Frozen.of(summary))
 }
 
+// This reply can be far longer than its request. It's made in the change, so that a server with no
+// memory for it files nothing. If it wasn't kept, a repeat gets the report, which never changes.
 fn file(designer: Designer, request: Request, id: Str) -> Response {
-  write_with_receipt(
-    request,
-    designer,
-    (state, tx) => {
-      _ = file_as_it_stands(edit state, tx, designer, id)
-      id
-    },
-    _ => {
-      filed = database.state().ledger.find(designer, id) else panic("a filed report stays")
-      http.json_of(200, report_reply(id, filed))
-    },
-  )
+  write_as(request, designer, (state, tx) => {
+    http.json_of(200, report_reply(id, file_as_it_stands(edit state, tx, designer, id)))
+  }) catch error.Error(refusal) {
+    if refusal.cause is not :already_done { fail refusal }
+    http.json_of(200, show(designer, request, id)).as_repeat()
+  }
 }

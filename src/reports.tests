@@ -358,7 +358,7 @@ test "whatever fails or changes during a filing, it's whole and lasting, or it n
 test "copies of a write that race under one key all get its reply" {
   with_server(() => {
     (goods, dana) = (set_up(), signed_in("dana"))
-    sent = draft([(goods.pack, 1)])
+    sent = draft(List.filled(each(1, 100), (goods.pack, 1)))
     path = each("/reports", "{add_report(dana, sent)}/file")
     retrying = dana.with_header("idempotency-key", "k")
     replies = simulate(only: [], () => tasks.map_index(3, _ => retrying.post(path, sent)))
@@ -366,5 +366,8 @@ test "copies of a write that race under one key all get its reply" {
     stored = dana.get("/reports/{replies[0].text_at("id")}").body
     expect replies.all(reply => reply.status() == replies[0].status() and reply.body == stored)
     expect replies.count(reply => reply.contains("x-already-done")) == 2
+
+    other = add_report(dana, sent)
+    expect refusal(retrying.post("{other}/file", sent)) == "409 key_reused"
   })
 }

@@ -21,9 +21,9 @@ pub const database = saved_state.Database<State>.new()
 
 const max_kept_reply_bytes = 2000
 
-// Makes the write of a route that suppliers can call, or whose reply is empty. The store keeps a
-// reply for a day, in case its request is repeated, and no quota counts that. So a long one isn't
-// kept, and its repeat gets 409.
+// Makes a write, and is the only way for a route that suppliers can call. The store keeps a reply
+// for a day, in case its request is repeated, and no quota counts that. So a long one isn't kept,
+// and its repeat fails with 409 `already_done`.
 pub inline fn write_as(
   request: Request,
   caller: any saved_state.Author,
@@ -40,7 +40,7 @@ data Receipt is Json { id: Text }
 
 // Makes a designer's write, whose `change` returns the id of what it saved. The store drops a long
 // reply when it's short of room, so it's given just that id to keep. `reply` runs again for each
-// repeat, so it may use only the id, the request, and rows that never change.
+// repeat, so it may use only the id and the request.
 pub inline fn write_with_receipt(
   request: Request,
   designer: Designer,
