@@ -30,12 +30,26 @@ type Action =
   | recreate(Slot)
   | crash
   | ship(Plan)
+  | check
   | file
 
 type Actions = List<Action> where it.size <= 20
 
 const parts: List<Text> = ["acme/a", "acme/b", "bolt/a", "bolt/b"]
 const level_order: List<Text> = ["pack", "case", "pallet"]
+
+// What a designer can see of a draft. `totals` is their JSON, without the fingerprint.
+data View { report: Text, totals: Text, fingerprint: Text }
+
+fn view_of(path: Str) -> View {
+  totals = signed_in("dana").get("{path}/totals")
+  fingerprint = totals.text_at("fingerprint")
+  expect fingerprint.percent_encode() == fingerprint
+  report = signed_in("dana").get(path).body
+  View { report, totals: totals.body.replace(fingerprint, ""), fingerprint }
+}
+
+fn View.reads_as(self, other: View) -> Bool { @report == other.report and @totals == other.totals }
 
 type Model {
   declared: Map<Int, List<Layer>> = Map(),
@@ -44,6 +58,8 @@ type Model {
   contents: List<Contents>,
   names: List<Text>,
   draft: (Text, Plan)? = none,     // with its path
+  checked: View? = none,           // what a designer last looked at, and will file with
+  views: Set<View> = Set(),        // every way that a draft has read
   filed: Map<Text, Text> = Map(),  // how each one and its totals first read, by their paths
 }
 
@@ -207,9 +223,16 @@ fn expect_shipments(reply: Reply, model: Model, levels: [Str], ids: [Text], plan
 
 fn file(edit model: Model, levels: [Str], ids: [Text]) {
   (path, plan) = model.draft else return
-  reply = signed_in("eli").post("{path}/file", "")
+  (now, checked) = (view_of(path), model.checked.take())
+  query = checked.map(view => "?fingerprint={view.fingerprint}") else ""
+  reply = signed_in("eli").post("{path}/file{query}", "")
   if plan.pieces(model).any(piece => not model.declared.has(piece)) {
     expect reply.text_at("error") == "incomplete"
+    return
+  }
+
+  if checked is some(view) and not view.reads_as(now) {
+    expect reply.text_at("error") == "changed" and view_of(path) == now
     return
   }
 
@@ -279,6 +302,7 @@ fn expect_agreement(levels: [Str], actions: [Action]) {
         }
       }
       :ship(plan) => ship(edit model, ids, plan)
+      :check => model.checked = model.draft.map(((path, _)) => view_of(path))
       :file => file(edit model, levels, ids)
       :crash => {
         kill()
@@ -297,6 +321,9 @@ fn expect_agreement(levels: [Str], actions: [Action]) {
     if model.draft is some((path, plan)) {
       expect_shipments(dana.get(path), model, levels, ids, plan)
       expect_report(dana.get("{path}/totals"), model, levels, plan)
+      now = view_of(path)
+      expect model.views.all(view => (view.fingerprint == now.fingerprint) == view.reads_as(now))
+      model.views.add(now)
     }
 
     for path, body in model.filed { expect dana.get(path).body == body }
@@ -360,6 +387,38 @@ test "reports agree with counting every piece, before and after they're filed" w
     :fill(1, [(:part(1), 1)]),
     :file,
     :crash,
+  ]
+
+  with_server(() => expect_agreement(["pack", "case", "case", "pallet"], actions))
+}
+
+// Nor do they often file after a check. Each of these comes between the two.
+test "a checked draft is filed just when it and its totals still read the same" with scenarios {
+  thin = Layer { stuff: :pet, micrograms: 1, share: 0 }
+  unpinned: [Few?; 4] = [none, none, none, none]
+  meanwhile = each<Action>(
+    :crash,
+    :declare(0, [thin]),
+    :declare(0, [Layer { ..thin, share: 1 }]),
+    :declare(1, [thin]),
+    :fill(0, [(:part(0), 2)]),  // only its name changes
+    :fill(0, [(:part(0), 3)]),
+    :fill(1, [(:part(0), 2)]),  // the same pieces, at another level
+    :ship(Plan { shipments: [(1, 2)], pins: unpinned }),
+    :ship(Plan { shipments: [(1, 1), (1, 1)], pins: unpinned }),  // the same totals
+    :ship(Plan { shipments: [(1, 2)], pins: [1, none, none, none] }),
+  )
+
+  actions: Actions = [
+    :declare(0, [thin]),
+    :fill(0, [(:part(0), 2)]),
+    :fill(1, [(:assembly(0), 1)]),
+    :ship(Plan { shipments: [(1, 2)], pins: unpinned }),
+    :check,
+    meanwhile,
+    :file,
+    :file,
+    :ship(Plan { shipments: [(1, 2)], pins: unpinned }),
   ]
 
   with_server(() => expect_agreement(["pack", "case", "case", "pallet"], actions))

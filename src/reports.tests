@@ -384,6 +384,34 @@ test "when a filing races with another change to its report, one of them comes f
   })
 }
 
+test "whatever races with a filing that has a fingerprint, it files what was checked or nothing" {
+  with_server(() => {
+    (goods, eli, bolt) = (set_up(), signed_in("eli"), signed_in("bolt"))
+    report = add_report(eli, draft([(goods.pack, 1)]))
+    (drafted, checked) = (eli.get(report), totals_of(report))
+    rival = each("revise", "rename", "redesign", "replace")
+    replies = simulate(only: [], () => tasks.map_index(2, i => {
+      if i == 0 { return file_with(report, checked.text_at("fingerprint")) }
+      match rival {
+        "revise" => put_declaration(bolt, "bolt/cap", ["HDPE 3 0"])
+        "rename" => put_component(bolt, "bolt/cap", "Tethered cap")
+        "redesign" => eli.put("/assemblies/{goods.pack}", design("pack", [("bolt/cap", 1)]))
+        else => eli.put(report, draft([(goods.pack, 1)], [("bolt/tray", 1)]))
+      }
+    }))
+
+    if replies[0].status() != 200 {
+      expect refusal(replies[0]) == "409 changed" and eli.get(report).text_at("status") == "draft"
+      return
+    }
+
+    expect eli.get(report).json_at("pins") == drafted.json_at("pins")
+    for field in ["total", "components"] {
+      expect totals_of(report).json_at(field) == checked.json_at(field)
+    }
+  })
+}
+
 test "whatever fails or changes during a filing, it's whole and lasting, or it never happened" {
   with_server(() => {
     (goods, dana, eli) = (set_up(), signed_in("dana"), signed_in("eli"))
