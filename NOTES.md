@@ -24,6 +24,8 @@
 11. In that list, a component counts once for each material in its latest declaration, however often
     it has been revised.
 12. Whatever the server has accepted, it can restart with the same settings and show all of it.
+13. A filing that's given a fingerprint files exactly the draft and totals that it came with, or
+    nothing, whatever anyone changes meanwhile.
 
 ## Other rules
 - A supplier's name and a component's code are 1 to 64 ASCII letters, digits, `-`, `_` or `.`, don't
@@ -78,6 +80,9 @@
   shipments may name assemblies that are gone. A correction is a new report.
 - Filing fixes the totals as they are at that moment, with components' names, counts and revisions,
   and each shipment's `name` and `level`.
+- A fingerprint is for one report, and covers all that the draft and its totals show. So renaming a
+  component changes it, and renaming an assembly doesn't. One that's sent twice or can't be decoded
+  gets 409 `changed`.
 - A report of 2,000 different pallets, with 10,000 components of 100 materials between them, totals
   and files. One that's too large is refused, and stays a draft. A filing may take 20 s of CPU time,
   and save 64 MiB of totals, which 500,000 different materials can pass. That gets 413.

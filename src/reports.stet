@@ -1,7 +1,9 @@
 // The routes for reports of a period's shipments, which all designers share.
+import codec
 import error
 import format { Flat }
 import json { Json }
+import sha256
 import time { Date }
 import server/http { Created, Reply, Request, Response }
 import server/saved_state { Tx }
@@ -119,7 +121,18 @@ fn delete(designer: Designer, request: Request, id: Str) -> Response {
   })
 }
 
-data TotalsReply is Json { heading: Flat<Heading>, summary: Flat<Summary> }
+// Only a draft's has a `fingerprint`.
+data TotalsReply is Json { heading: Flat<Heading>, fingerprint: Text?, summary: Flat<Summary> }
+
+// A hash of all that's shown of a draft and its totals. Those are in a fixed order, so it's the
+// same after a restart.
+fn fingerprint_of(id: Str, draft: Draft, summary: Summary) -> Text {
+  var hash = sha256.Sha256()
+  hash.add(id)
+  hash.add(json.encode(draft))
+  hash.add(json.encode(summary))
+  codec.hex(hash.digest())
+}
 
 // Whether these are the exact totals of what the draft ships and pins, as the rows now stand.
 spec fn are_totals_of(summary: Summary, state: State, draft: Draft) -> Bool {
@@ -161,6 +174,14 @@ fn totals_reply(state: State, designer: Designer, id: Str) -> TotalsReply {
     }
   }
 
+  claim if succeeds and state.ledger.row(id) is some(stored) {
+    if stored.filing is not none {
+      result.fingerprint is none
+    } else {
+      result.fingerprint == fingerprint_of(id, stored.contents, result.summary.value)
+    }
+  }
+
   report = error.found(state.ledger.find(designer, id))
   summary = if report.filing is none {
     totals_today(state, designer, report.contents)
@@ -169,7 +190,9 @@ fn totals_reply(state: State, designer: Designer, id: Str) -> TotalsReply {
     copy filed.value
   }
 
-  TotalsReply { heading: Flat(heading_of(id, report)), summary: Flat(summary) }
+  is_draft = report.filing is none
+  fingerprint = if is_draft { some(fingerprint_of(id, report.contents, summary)) } else { none }
+  TotalsReply { heading: Flat(heading_of(id, report)), fingerprint, summary: Flat(summary) }
 }
 
 fn show_totals(designer: Designer, request: Request, id: Str) -> Response {
@@ -186,12 +209,33 @@ spec fn ships_only_declared(draft: Draft, state: State) -> Bool {
   }
 }
 
-// The totals are worked out in the change that saves them, so no edit can come between the two.
-fn file_as_it_stands(edit state: State, tx: Tx, designer: Designer, id: Str) -> Report {
+// The totals are worked out and compared with the `checked` fingerprint in the change that saves
+// them, so no edit can come between those.
+fn file_as_it_stands(
+  edit state: State,
+  tx: Tx,
+  designer: Designer,
+  id: Str,
+  checked: Text?,
+) -> Report {
   claim succeeds
     == ((old state).ledger.row(id) is some(stored)
       and stored.filing is none
-      and ships_only_declared(stored.contents, old state))
+      and ships_only_declared(stored.contents, old state)
+      and (checked is none
+        or checked == fingerprint_of(
+          id,
+          stored.contents,
+          totals_today(old state, designer, stored.contents),
+        )))
+
+  // What's saved has the fingerprint that the filing was given.
+  claim if succeeds and checked is some(fingerprint) {
+    state.ledger.row(id) is some(filed)
+      and state.ledger.totals_row(id) is some(kept)
+      and fingerprint_of(id, filed.contents, kept.value) == fingerprint
+  }
+
   claim if succeeds and (old state).makes_sense() {
     state.ledger.row(id) == result
       and state.ledger.totals_row(id) is some(kept)
@@ -200,15 +244,29 @@ fn file_as_it_stands(edit state: State, tx: Tx, designer: Designer, id: Str) -> 
       and result.contents.has_labels(filing.labels, (old state).designs)
   }
 
-  summary = totals_today(state, designer, state.ledger.find_draft(designer, id))
+  draft = state.ledger.find_draft(designer, id)
+  summary = totals_today(state, designer, draft)
+
+  // An incomplete draft is refused as that, whatever its fingerprint.
+  if summary.complete and checked is some(sent) and sent != fingerprint_of(id, draft, summary) {
+    fail error.conflict("the draft or its totals have changed", code: "changed")
+  }
+
   state.ledger.file(tx, designer, state.designs, id, Frozen.of(summary))
 }
 
+// An empty fingerprint is a wrong one, and not a missing one.
+data Checked { fingerprint: Text? }
+Checked is http.Query { null_is_none = false }
+
 // This reply can be far longer than its request. It's made in the change, so that a server with no
 // memory for it files nothing. If it wasn't kept, a repeat gets the report, which never changes.
-fn file(designer: Designer, request: Request, id: Str) -> Response {
+fn file(designer: Designer, request: Request, id: Str, query: http.Later<Checked>) -> Response {
+  // A fingerprint that can't be read, or is sent twice, is a wrong one too.
+  checked = query.read() catch _ { Checked { fingerprint: "" } }
   write_as(request, designer, (state, tx) => {
-    http.json_of(200, report_reply(id, file_as_it_stands(edit state, tx, designer, id)))
+    filed = file_as_it_stands(edit state, tx, designer, id, checked.fingerprint)
+    http.json_of(200, report_reply(id, filed))
   }) catch error.Error(refusal) {
     if refusal.cause is not :already_done { fail refusal }
     http.json_of(200, show(designer, request, id)).as_repeat()

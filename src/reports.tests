@@ -173,7 +173,9 @@ test "a draft's totals cover all of its shipments, and follow the declarations t
     declare("acme/bottle", ["PET 18.9 100"])
     expect figures_at(totals_of(report), "total") == "523886.8 278540.8 53.17"
     expect dana.put(report, goods.year([("acme/bottle", 1)])).status() == 200
-    expect totals_of(report).body == whole.body and whole.int_at("components.0.revision") == 1
+    as_before =
+      totals_of(report).body.replace(fingerprint_now(report), whole.text_at("fingerprint"))
+    expect as_before == whole.body and whole.int_at("components.0.revision") == 1
 
     own = totals_of("/assemblies/{goods.pack}")
     expect figures_at(own, "total") == "135.4 118.4 87.44"
@@ -285,7 +287,8 @@ test "an incomplete draft is refused as that first, and a filing needn't have a 
 
     declare("bolt/cap", ["HDPE 2 0"])
     expect refusal(file_with(report, earlier)) == "409 changed"
-    expect dana.post("{report}/file", "").status() == 200
+    expect refusal(dana.post("{report}/file?fingerprint", "")) == "409 changed"
+    expect dana.post("{report}/file{each("", "?", "?other=%ff&other=%")}", "").status() == 200
     expect totals_of(report).text_at("total.grams") == "2"
   })
 }

@@ -91,7 +91,9 @@ with running():
     for level, count in zip(totals["total"]["levels"], pieces, strict=True):
         check(level, count)
 
-    filing = ("dana", "POST", f"{report}/file", None, {"idempotency-key": "once"})
+    fingerprint = totals.pop("fingerprint")
+    checked = f"{report}/file?fingerprint={fingerprint}"
+    filing = ("dana", "POST", checked, None, {"idempotency-key": "once"})
     done = threading.Event()
     with ThreadPoolExecutor(5) as pool:
         others = [("bolt", "PUT", "/components/bolt/cap", '{"name": "Cap"}')]
