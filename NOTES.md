@@ -1,10 +1,12 @@
 # Notes
 
 ## Open questions
-- Should suppliers be able to check a spelling against names that they haven't used themselves? The
-  ticket for `GET /materials` opens it to anyone who's signed in, but even a bare name would tell a
-  supplier what a competitor has declared. Rule 1 comes first, so a supplier's list covers only its
-  own components. A list of preferred names, kept by designers, could help without that leak.
+- Should the server refuse writes sooner, to keep memory for large replies? Rule 12 has one gap. Once
+  components, designs and reports' lines have filled three quarters of memory, a request gets only
+  1.4% of `STET_MEMORY`, and a read that needs more gets 503, whether or not there was a restart.
+  Filed totals of 10,000 components with short names fit in that at 1G, but not at 256M. Raising the
+  limit shows them again. Keeping more in reserve would be a new limit on what's accepted, so there's
+  none.
 
 ## Rules that must always hold
 1. A competitor can't learn my components or declarations, or even that they exist.
@@ -49,6 +51,8 @@
 - A material's name is in use while some component's latest declaration lists it, even if no design
   holds that component or its supplier's token is revoked. A revision that a report pins or was filed
   with doesn't keep a name in use.
+- A supplier can't check a spelling against names that it hasn't used, and there's no list of
+  preferred names. The owner has settled that.
 - The list of materials answers with 10,000 components of 50 materials each. As in the other lists,
   a `from` that isn't one of its cursors gets the first page.
 - Each supplier may have 10,000 components and 100,000 revisions. More gets 409, even a correction.
