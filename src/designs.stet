@@ -104,7 +104,7 @@ pub spec fn Designs.has_parts_for(self, catalog: Catalog, assembly: Assembly) ->
     }
 }
 
-// Rule 6 of NOTES.md.
+// Rule 6 of NOTES.md, for designs.
 pub spec fn Designs.make_sense(self, catalog: Catalog) -> Bool {
   (every id: Text {
     if @row(id) is some(assembly) { @has_parts_for(catalog, assembly) }

@@ -77,7 +77,7 @@ pub spec fn Draft.makes_sense(self, designs: Designs, catalog: Catalog) -> Bool 
     and @pins.all_distinct(pin => (pin.supplier, pin.code))
 }
 
-// The first half of rule 9 of NOTES.md.
+// Rule 6 of NOTES.md, for drafts.
 pub spec fn Ledger.makes_sense(self, designs: Designs, catalog: Catalog) -> Bool {
   every id: Text {
     if @row(id) is some(report) and report.filing is none {

@@ -187,7 +187,7 @@ pub proof fn recycled_in_lines_is_within_weight(
   }
 }
 
-// Rule 8 of NOTES.md: no piece is left out of the levels or counted at two. So whatever is
+// Rule 3 of NOTES.md: no piece is left out of the levels or counted at two. So whatever is
 // measured, such as one material's weight, the levels add up to the whole.
 pub proof fn levels_add_up(bill: Bill, measure: Measure) {
   claim in_all(bill, none, measure)
