@@ -2,34 +2,23 @@
 """Totals and files the largest report that NOTES.md promises, in the built server.
 
 Every list is full, and every component is at all three levels. Python's fractions say what each
-figure should be. PROGRAM is the server, and PORT is a free port.
+figure should be.
 """
-import json
 import os
 import threading
 import time
 from concurrent.futures import ThreadPoolExecutor
 from fractions import Fraction
 
-from server import call, running
+from samples import (
+    GRAMS, LONGEST_ESCAPED_NAME, LONGEST_NAME, MOST, PERCENT,
+    add_assembly, component, declaration, declare, design, draft,
+)
+from server import call, in_parallel, running, timed_call
 
-MOST = 1_000_000_000
-GRAMS, PERCENT = "9999999.999999", "99.9999"
 PALLETS = 2000
 INNER = int(os.environ.get("INNER", 200))  # how many different cases there are, and packs
 CODES = [f"{i:064}" for i in range(10_000)]
-
-
-def in_parallel(work, items):
-    with ThreadPoolExecutor(4) as pool:
-        return list(pool.map(work, items))
-
-
-def timed(what, *request):
-    began = time.monotonic()
-    reply = call(*request)
-    print(f"{what}: {time.monotonic() - began:.2f} s")
-    return reply
 
 
 def longest_wait(done, request):
@@ -42,11 +31,9 @@ def longest_wait(done, request):
     return longest
 
 
-def declare(code):
-    call("acme", "PUT", f"/components/acme/{code}", json.dumps({"name": "n" * 200}))
-    names = [f"{(int(code) + i) % 100:0100}" for i in range(50)]
-    rows = [f'{{"material":"{n}","grams":{GRAMS},"recycled_percent":{PERCENT}}}' for n in names]
-    call("acme", "PUT", f"/components/acme/{code}/declaration", f'{{"materials":[{",".join(rows)}]}}')
+def declare_fifty(code):
+    materials = [f"{(int(code) + i) % 100:0100}" for i in range(50)]
+    declare(code, declaration(materials, GRAMS, PERCENT), LONGEST_NAME)
 
 
 def add_level(level, count, inner):
@@ -54,14 +41,10 @@ def add_level(level, count, inner):
         return items[i * 200 % len(items):][:200] if items else []
 
     def add(i):
-        return call("dana", "POST", "/assemblies", json.dumps({
-            "name": level.ljust(200, "\x01"),  # JSON takes six bytes for each of these.
-            "level": level,
-            "components": [{"supplier": "acme", "code": c, "quantity": MOST} for c in share(CODES, i)],
-            "assemblies": [{"id": id, "quantity": MOST} for id in share(inner, i)],
-        }))["id"]
+        codes, ids = share(CODES, i), share(inner, i)
+        return add_assembly(design(level, codes, ids, LONGEST_ESCAPED_NAME, MOST))
 
-    return in_parallel(add, range(count))
+    return in_parallel(add, range(count), threads=4)
 
 
 def check(breakdown, pieces):
@@ -73,19 +56,13 @@ def check(breakdown, pieces):
 
 
 with running():
-    in_parallel(declare, CODES)
+    in_parallel(declare_fifty, CODES, threads=4)
     pallets = add_level("pallet", PALLETS, add_level("case", INNER, add_level("pack", INNER, [])))
-    draft = json.dumps({
-        "name": "n" * 200,
-        "first_day": "2026-01-01",
-        "last_day": "2026-12-31",
-        "shipments": [{"id": id, "quantity": MOST} for id in pallets],
-        "pins": [{"supplier": "acme", "code": code, "revision": 1} for code in CODES[:2000]],
-    }, indent=4)
-    report = "/reports/" + timed("draft", "dana", "POST", "/reports", draft)["id"]
-    timed("replace", "dana", "PUT", report, draft)
+    year = draft(pallets, CODES[:2000], LONGEST_NAME, MOST, indent=4)
+    report = "/reports/" + timed_call("draft", "dana", "POST", "/reports", year)["id"]
+    timed_call("replace", "dana", "PUT", report, year)
 
-    totals = timed("total", "dana", "GET", f"{report}/totals")
+    totals = timed_call("total", "dana", "GET", f"{report}/totals")
     pieces = [PALLETS * MOST * (200 * MOST) ** depth for depth in (3, 2, 1)]
     check(totals["total"], sum(pieces))
     for level, count in zip(totals["total"]["levels"], pieces, strict=True):
@@ -96,11 +73,11 @@ with running():
     filing = ("dana", "POST", checked, None, {"idempotency-key": "once"})
     done = threading.Event()
     with ThreadPoolExecutor(5) as pool:
-        others = [("bolt", "PUT", "/components/bolt/cap", '{"name": "Cap"}')]
+        others = [("bolt", "PUT", "/components/bolt/cap", component("Cap"))]
         others += [("bolt", "GET", "/components")] * 4
         waits = [pool.submit(longest_wait, done, request) for request in others]
         try:
-            filed = timed("file", *filing)
+            filed = timed_call("file", *filing)
         finally:
             done.set()
     print("longest waits of a writer and four readers:", *(f"{w.result():.2f} s" for w in waits))
@@ -108,5 +85,5 @@ with running():
 with running():
     assert call(*filing) == filed == call("dana", "GET", report)
     assert [line["level"] for line in filed["shipments"]] == ["pallet"] * PALLETS
-    kept = timed("read what was filed", "dana", "GET", f"{report}/totals")
+    kept = timed_call("read what was filed", "dana", "GET", f"{report}/totals")
     assert kept == totals | {"status": "filed", "filed_at": filed["filed_at"], "filed_by": "dana"}

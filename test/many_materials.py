@@ -2,38 +2,23 @@
 """Lists the materials of 10,000 components with 50 each, in the built server.
 
 The names are as long as they can be, and differ only at the end. Every component lists the first,
-and 49 of its own. PROGRAM is the server, and PORT is a free port.
+and 49 of its own.
 """
-import json
-import time
-from concurrent.futures import ThreadPoolExecutor
-
-from server import call, running
+from samples import declaration, declare
+from server import in_parallel, running, timed_call
 
 COMPONENTS = 10_000
 NAMES = [f"{i:0100}" for i in range(1 + COMPONENTS * 49)]
 
 
-def in_parallel(work, items):
-    with ThreadPoolExecutor(8) as pool:
-        return list(pool.map(work, items))
-
-
-def declare(i):
+def declare_fifty(i):
     # Each component's names sort before those of the last, which is the most work for a page.
     first = 1 + (COMPONENTS - 1 - i) * 49
-    names = NAMES[:1] + NAMES[first:first + 49]
-    materials = [{"material": name, "grams": 10, "recycled_percent": 0} for name in names]
-    path = f"/components/acme/{i:064}"
-    call("acme", "PUT", path, '{"name": "A part"}')
-    call("acme", "PUT", f"{path}/declaration", json.dumps({"materials": materials}))
+    declare(f"{i:064}", declaration(NAMES[:1] + NAMES[first:first + 49]))
 
 
 def page(caller, cursor=""):
-    began = time.monotonic()
-    reply = call(caller, "GET", f"/materials?limit=200&from={cursor}")
-    print(f"{caller}'s page: {time.monotonic() - began:.2f} s")
-    return reply
+    return timed_call(f"{caller}'s page", caller, "GET", f"/materials?limit=200&from={cursor}")
 
 
 def items(names):
@@ -44,7 +29,7 @@ def items(names):
 
 
 with running():
-    in_parallel(declare, range(COMPONENTS))
+    in_parallel(declare_fifty, range(COMPONENTS))
     cursor = ""
     for at in range(0, 1000, 200):
         reply = page("dana", cursor)

@@ -1,18 +1,14 @@
 #!/usr/bin/env python3
-"""Files reports of 10,000 components in 1 GB, and restarts after 350 of them and after 1,000.
-
-PROGRAM is the server, and PORT is a free port.
-"""
+"""Files reports of 10,000 components in 1 GB, and restarts after 350 of them and after 1,000."""
 from signal import SIGTERM
 
-from samples import declaration, draft, stock
+from samples import component, declaration, draft, file_report, stock
 from server import call, running, send
 
 
 def file_up_to(count):
     while len(reports) < count:
-        reports.append("/reports/" + call("dana", "POST", "/reports", year)["id"])
-        call("dana", "POST", f"{reports[-1]}/file")
+        reports.append(file_report(year))
 
 
 def first_and_last():
@@ -33,7 +29,7 @@ with running(SIGTERM, STET_MEMORY="1G"):
     assert first_and_last() == before
     materials = call("dana", "GET", "/materials?limit=200")["items"]
     assert [material["components"] for material in materials] == [100] * 100
-    assert send("bolt", "PUT", "/components/bolt/cap", '{"name": "Cap"}')[0] == 201
+    assert send("bolt", "PUT", "/components/bolt/cap", component("Cap"))[0] == 201
     assert send("bolt", "PUT", "/components/bolt/cap/declaration", declaration(["hdpe"]))[0] == 200
 
     file_up_to(1000)

@@ -1,8 +1,5 @@
 #!/usr/bin/env python3
-"""Drafts and files 300 reports of 10,000 components in 1 GB, and sends each request twice.
-
-PROGRAM is the server, and PORT is a free port.
-"""
+"""Drafts and files 300 reports of 10,000 components in 1 GB, and sends each request twice."""
 import json
 
 from samples import draft, stock

@@ -2,39 +2,17 @@
 """Fills a small server with each kind of row, and then restarts it with the same settings.
 
 It has to start, and show the first and the last of what it accepted as it did before. A list that's
-read back may be given room for a power of two, so most sizes are just past one. PROGRAM is the
-server, and PORT is a free port.
+read back may be given room for a power of two, so most sizes are just past one.
 """
 import itertools
-import json
 from signal import SIGKILL, SIGTERM
 
-from samples import declaration, draft, pack, stock
-from server import call, running, send
+from samples import (
+    LONGEST_NAME, add_assembly, add_report, declaration, design, draft, file_report, stock,
+)
+from server import Full, call, call_unless_full, running
 
 MEMORY = "96M"
-
-
-class Full(Exception):
-    pass
-
-
-def write(*request):
-    status, reply = send(*request)
-    if status in (503, 507):
-        raise Full
-    assert status in (200, 201), (request[:3], status, reply)
-    return json.loads(reply)
-
-
-def add_draft(body):
-    return "/reports/" + write("dana", "POST", "/reports", body)["id"]
-
-
-def add_filed(body):
-    report = add_draft(body)
-    write("dana", "POST", f"{report}/file")
-    return report
 
 
 # Each of these makes writes, and yields the path that shows each one.
@@ -44,46 +22,46 @@ def declarations():
     stock(2000)
     for i in itertools.count():
         path = f"/components/acme/c{i % 2000}"
-        write("acme", "PUT", f"{path}/declaration", declaration(names, grams=i + 1))
+        call_unless_full("acme", "PUT", f"{path}/declaration", declaration(names, grams=i + 1))
         yield f"{path}/revisions"
 
 
 def assemblies():
     stock(129)
-    inner = [call("dana", "POST", "/assemblies", pack(["c0"]))["id"] for _ in range(129)]
-    body = pack([f"c{i}" for i in range(129)], inner)
+    inner = [add_assembly(design("pack", ["c0"])) for _ in range(129)]
+    body = design("pack", [f"c{i}" for i in range(129)], inner)
     while True:
-        yield "/assemblies/" + write("dana", "POST", "/assemblies", body)["id"]
+        yield "/assemblies/" + add_assembly(body, call_unless_full)
 
 
 def longest_lists():
     stock(1025)
-    shipped = call("dana", "POST", "/assemblies", pack(["c0"], name="n" * 200))["id"]
+    shipped = add_assembly(design("pack", ["c0"], name=LONGEST_NAME))
     return draft([shipped] * 1025, [f"c{i}" for i in range(1025)])
 
 
 def drafts():
     body = longest_lists()
     while True:
-        yield add_draft(body)
+        yield add_report(body, call_unless_full)
 
 
 def filed_reports():
     body = longest_lists()
     while True:
-        yield add_filed(body)
+        yield file_report(body, call_unless_full)
 
 
 def filed_totals():
     body = draft(stock(4097))
     for _ in range(300):  # That's several times what memory would hold.
-        yield add_filed(body) + "/totals"
+        yield file_report(body, call_unless_full) + "/totals"
 
 
 def ever_larger_totals():
     packs = stock(2000, lambda i: [f"{i:050}{at:050}" for at in range(20)])
     for count in range(1, len(packs) + 1):
-        yield add_filed(draft(packs[:count])) + "/totals"
+        yield file_report(draft(packs[:count]), call_unless_full) + "/totals"
 
 
 for kind in [declarations, assemblies, drafts, filed_reports, filed_totals, ever_larger_totals]:

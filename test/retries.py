@@ -2,28 +2,21 @@
 """Repeats every kind of a designer's write, at every size, as the server's memory fills up.
 
 A write that was accepted has to give its first reply again, even after the row has changed or gone,
-and after a restart. PROGRAM is the server, and PORT is a free port.
+and after a restart.
 """
 import json
 
-from samples import draft, pack, stock
-from server import running, send
+from samples import LONGEST_ESCAPED_NAME, design, draft, stock
+from server import Full, running, send, send_unless_full
 
 MEMORY = "128M"
-LONGEST_NAME = "\x01" * 200  # JSON takes six bytes for each of these.
 accepted = []
-
-
-class Full(Exception):
-    pass
 
 
 def write(method, path, body=None, has_key=True):
     headers = {"idempotency-key": str(len(accepted))} if has_key else {}
     request = ("dana", method, path, body, headers)
-    reply = send(*request)
-    if reply[0] in (503, 507):
-        raise Full
+    reply = send_unless_full(*request)
     assert reply[0] < 300, (method, path, reply)
     if has_key:
         accepted.append((request, reply))
@@ -38,12 +31,12 @@ def repeat(request, first):
 
 def write_each_kind(lines):
     codes = [f"c{i}" for i in range(lines)]
-    shipped = write("POST", "/assemblies", pack(codes[:200]))
-    write("PUT", f"/assemblies/{shipped}", pack(codes[:200], name=LONGEST_NAME))
+    shipped = write("POST", "/assemblies", design("pack", codes[:200]))
+    write("PUT", f"/assemblies/{shipped}", design("pack", codes[:200], name=LONGEST_ESCAPED_NAME))
     dropped = write("POST", "/reports", draft([shipped] * lines))
     write("DELETE", f"/reports/{dropped}")
     report = write("POST", "/reports", draft([shipped], codes))
-    write("PUT", f"/reports/{report}", draft([shipped] * lines, codes, LONGEST_NAME))
+    write("PUT", f"/reports/{report}", draft([shipped] * lines, codes, LONGEST_ESCAPED_NAME))
     write("POST", f"/reports/{report}/file")
     write("DELETE", f"/assemblies/{shipped}")
 

@@ -1,4 +1,7 @@
-"""Starts the built server for a script, and calls it over one connection for each thread."""
+"""Starts the built server for a script, and calls it over one connection for each thread.
+
+Every script runs in an empty folder, with the server in PROGRAM and a free port in PORT.
+"""
 import contextlib
 import http.client
 import json
@@ -6,7 +9,10 @@ import os
 import signal
 import subprocess
 import threading
+import time
+from concurrent.futures import ThreadPoolExecutor
 
+LONGEST_SUPPLIER = "s" * 64
 local = threading.local()
 
 
@@ -14,20 +20,27 @@ def token_of(name):
     return f"{name}-0123456789abcdef"
 
 
+def environment(**settings):
+    """Acme, Bolt and LONGEST_SUPPLIER are suppliers and Dana is a designer, unless `settings` differ."""
+    def tokens(*names):
+        return ",".join(f"{name}:{token_of(name)}" for name in names)
+
+    return os.environ | {
+        "SUPPLIER_TOKENS": tokens("acme", "bolt", LONGEST_SUPPLIER),
+        "DESIGNER_TOKENS": tokens("dana"),
+    } | settings
+
+
 @contextlib.contextmanager
 def running(stop=signal.SIGKILL, **settings):
-    """Acme and Bolt are its suppliers, and Dana is its designer. `stop` is what ends it."""
-    env = os.environ | settings | {
-        "SUPPLIER_TOKENS": f"acme:{token_of('acme')},bolt:{token_of('bolt')}",
-        "DESIGNER_TOKENS": f"dana:{token_of('dana')}",
-    }
+    """Runs the server for the length of a block, and then sends it `stop`. Gives its process."""
     with open("server.log", "a") as log:
         server = subprocess.Popen(
-            [os.environ["PROGRAM"]], env=env, stdout=subprocess.PIPE, stderr=log
+            [os.environ["PROGRAM"]], env=environment(**settings), stdout=subprocess.PIPE, stderr=log
         )
     try:
         assert server.stdout.readline(), "the server didn't start"
-        yield
+        yield server
     finally:
         server.send_signal(stop)
         server.wait()
@@ -44,8 +57,39 @@ def send(caller, method, path, body=None, headers={}):
     return response.status, response.read()
 
 
-def call(caller, method, path, body=None, headers={}):
-    """Returns the reply's JSON, and fails unless the request succeeded."""
-    status, text = send(caller, method, path, body, headers)
-    assert status in (200, 201), (caller, method, path, status, text[:200])
+def json_of(request, reply):
+    status, text = reply
+    assert status in (200, 201), (*request[:3], status, text[:200])
     return json.loads(text)
+
+
+def call(*request):
+    """Takes what `send` does. Returns the reply's JSON, and fails unless the request succeeded."""
+    return json_of(request, send(*request))
+
+
+def timed_call(what, *request):
+    began = time.monotonic()
+    reply = call(*request)
+    print(f"{what}: {time.monotonic() - began:.2f} s")
+    return reply
+
+
+class Full(Exception):
+    """The server has refused a request for lack of memory."""
+
+
+def send_unless_full(*request):
+    reply = send(*request)
+    if reply[0] in (503, 507):
+        raise Full
+    return reply
+
+
+def call_unless_full(*request):
+    return json_of(request, send_unless_full(*request))
+
+
+def in_parallel(work, items, threads=8):
+    with ThreadPoolExecutor(threads) as pool:
+        return list(pool.map(work, items))

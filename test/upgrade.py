@@ -3,7 +3,6 @@
 
 That build was given Bolt's `wrap`, as 5 g of "PE-LD" with a non-breaking hyphen, a pack of one wrap,
 and a filed report that ships one pack. old_data/ has its journal, and what it replied for each path.
-PROGRAM is the server, and PORT is a free port.
 """
 import json
 import subprocess
