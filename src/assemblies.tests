@@ -6,10 +6,10 @@ with scenarios
 
 test "designers share packs, cases and pallets, which survive a power failure" {
   with_server(() => {
-    (dana, dev) = (signed_in("dana"), signed_in("dev"))
+    (dana, eli) = (signed_in("dana"), signed_in("eli"))
     for id in ["acme/bottle", "bolt/box"] { _ = put_component(dana, id) }
     pack = add_assembly(dana, "pack", [("acme/bottle", 6)])
-    case = add_assembly(dev, "case", [(pack, 4), ("bolt/box", 1)])
+    case = add_assembly(eli, "case", [(pack, 4), ("bolt/box", 1)])
     _ = add_assembly(dana, "pallet", [(case, 40)])
 
     power_loss()
@@ -17,8 +17,8 @@ test "designers share packs, cases and pallets, which survive a power failure" {
     shown = dana.get("/assemblies/{case}")
     expect shown.text_at("level") == "case" and shown.text_at("assemblies.0.id") == pack
     expect shown.json_at("components") == `[{"supplier":"bolt","code":"box","quantity":1}]`
-    expect dev.get("/assemblies").int_at("items.size") == 3
-    expect dev.get("/assemblies/nothing").status() == 404
+    expect eli.get("/assemblies").int_at("items.size") == 3
+    expect eli.get("/assemblies/nothing").status() == 404
   })
 }
 
@@ -112,7 +112,7 @@ test "an assembly can be deleted once nothing holds it" {
 
 test "when two designers put two packs inside each other at once, only one succeeds" {
   with_server(() => {
-    designers = [signed_in("dana"), signed_in("dev")]
+    designers = [signed_in("dana"), signed_in("eli")]
     _ = put_component(designers[0], "acme/bottle")
     packs = designers.map(designer => add_assembly(designer, "pack", [("acme/bottle", 1)]))
     statuses = simulate(only: [], () => tasks.map_index(2, i => {
@@ -125,12 +125,12 @@ test "when two designers put two packs inside each other at once, only one succe
 
 test "when one designer deletes a pack as another uses it, only one succeeds" {
   with_server(() => {
-    (dana, dev) = (signed_in("dana"), signed_in("dev"))
+    (dana, eli) = (signed_in("dana"), signed_in("eli"))
     _ = put_component(dana, "acme/bottle")
     pack = add_assembly(dana, "pack", [("acme/bottle", 1)])
     statuses = simulate(only: [], () => tasks.map_index(2, i => {
       if i == 0 { return dana.delete("/assemblies/{pack}").status() }
-      dev.post("/assemblies", design("case", [(pack, 1)])).status()
+      eli.post("/assemblies", design("case", [(pack, 1)])).status()
     }))
 
     expect statuses == [204, 422] or statuses == [409, 201]

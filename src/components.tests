@@ -1,5 +1,5 @@
 import server/scenarios { TestClient, anonymous, kill, start }
-import ./helpers { put_component, put_declaration, signed_in, with_server }
+import ./helpers { pages_of, put_component, put_declaration, signed_in, with_server }
 
 with scenarios
 
@@ -89,19 +89,17 @@ test "a list's pages have each row once, in order" {
     for id in ["acme/c", "acme2/a", "acme/a", "acme/b"] { _ = put_component(signed_in("dana"), id) }
     for grams in 1..=3 { _ = put_declaration(acme, "acme/a", ["pet {grams} 0"]) }
 
-    expect paged(acme, "/components", "code") == `"a" "b" "c"`
-    expect paged(signed_in("dana"), "/components", "code") == `"a" "b" "c" "a"`
-    expect paged(acme, "/components/acme/a/revisions", "revision") == "3 2 1"
+    expect listed(acme, "/components", "code") == `"a" "b" "c"`
+    expect listed(signed_in("dana"), "/components", "code") == `"a" "b" "c" "a"`
+    expect listed(acme, "/components/acme/a/revisions", "revision") == "3 2 1"
   })
 }
 
-// Follows a list to its end, two items at a time, and returns one field of each.
-fn paged(client: TestClient, path: Str, field: Str) -> Text {
-  var found = List<Text>(), cursor = ""
-  loop {
-    page = client.get("{path}?limit=2&from={cursor}")
-    for at in 0..page.int_at("items.size") { found.push(page.json_at("items.{at}.{field}")) }
-    if page.json_at("next") == "null" { return found.join(" ") }
-    cursor = page.text_at("next")
-  }
+// Returns one field of each item in a list, which is read two at a time.
+fn listed(client: TestClient, path: Str, field: Str) -> Text {
+  pages_of(client, path, 2)
+    .flat_map(page => {
+      List.filled_by(page.int_at("items.size"), at => page.json_at("items.{at}.{field}"))
+    })
+    .join(" ")
 }

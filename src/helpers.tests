@@ -7,11 +7,11 @@ fn token_of(name: Str) -> Text { "{name}-0123456789abcdef" }
 
 pub fn token_list(names: [Str]) -> Text { names.map(name => "{name}:{token_of(name)}").join(",") }
 
-// Avocet and Bittern are the access test's suppliers.
+// Dana and Eli are the designers. Avocet and Bittern are the access test's suppliers.
 pub fn with_server(scene: fn()) {
   settings: List<Text> = [
     "SUPPLIER_TOKENS={token_list(["acme", "acme2", "bolt", "avocet", "bittern"])}",
-    "DESIGNER_TOKENS={token_list(["dana", "dev", "eli"])}",
+    "DESIGNER_TOKENS={token_list(["dana", "eli"])}",
   ]
 
   scenarios.run(main.main, settings: settings, scene)
@@ -78,11 +78,28 @@ pub fn draft(shipments: [(Text, Int)], pins: [(Text, Int)] = []) -> Text {
     json.object().put("supplier", supplier).put("code", code).put("revision", revision).finish()
   })
 
-  labels = `"name":"A year","first_day":"2026-01-01","last_day":"2026-12-31"`
-  "\{{labels},\"shipments\":[{shipped.join(",")}],\"pins\":[{pinned.join(",")}]}"
+  heading = `"name":"A year","first_day":"2026-01-01","last_day":"2026-12-31"`
+  "\{{heading},\"shipments\":[{shipped.join(",")}],\"pins\":[{pinned.join(",")}]}"
 }
 
 // Returns the new report's path.
 pub fn add_report(client: TestClient, body: Str) -> Text {
   "/reports/{client.post("/reports", body).text_at("id")}"
+}
+
+// `path` is an assembly's or a report's.
+pub fn totals_of(path: Str) -> Reply { signed_in("dana").get("{path}/totals") }
+
+// Returns a reply's status and the code of its error, as in "409 in_use".
+pub fn refusal(reply: Reply) -> Text { "{reply.status()} {reply.text_at("error")}" }
+
+// Follows a list to its end, with each cursor put in the URL as it is.
+pub fn pages_of(client: TestClient, path: Str, limit: Int) -> List<Reply> {
+  var pages = List<Reply>(), cursor = ""
+  loop {
+    page = client.get("{path}?limit={limit}&from={cursor}")
+    pages.push(page)
+    if page.json_at("next") == "null" { return pages }
+    cursor = page.text_at("next")
+  }
 }

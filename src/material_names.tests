@@ -1,8 +1,8 @@
 import tasks
 import server/scenarios { Reply, TestClient, anonymous, kill, start }
 import ./helpers {
-  add_assembly, add_report, declare, draft, put_component, put_declaration, signed_in, token_list,
-  with_server,
+  add_assembly, add_report, declare, draft, pages_of, put_component, put_declaration, signed_in,
+  token_list, with_server,
 }
 
 with scenarios
@@ -21,15 +21,8 @@ fn items_of(page: Reply) -> List<Text> {
 
 fn listed(client: TestClient) -> List<Text> { items_of(client.get("/materials")) }
 
-// Follows the list to its end, with each cursor put in the URL as it is.
-fn pages_of(client: TestClient, limit: Int) -> List<List<Text>> {
-  var pages = List<List<Text>>(), cursor = ""
-  loop {
-    page = client.get("/materials?limit={limit}&from={cursor}")
-    pages.push(items_of(page))
-    if page.json_at("next") == "null" { return pages }
-    cursor = page.text_at("next")
-  }
+fn items_by_page(client: TestClient, limit: Int) -> List<List<Text>> {
+  pages_of(client, "/materials", limit).map(page => items_of(page))
 }
 
 fn declare_acmes() {
@@ -85,8 +78,9 @@ test "the names come in pages" {
     dana = signed_in("dana")
     declare_acmes()
     declare_bolts()
-    expect pages_of(dana, 2) == [copy everyones[..2], copy everyones[2..4], copy everyones[4..]]
-    expect pages_of(dana, 5) == [everyones]
+    expect items_by_page(dana, 2)
+      == [copy everyones[..2], copy everyones[2..4], copy everyones[4..]]
+    expect items_by_page(dana, 5) == [everyones]
     for limit in [0, 201] { expect dana.get("/materials?limit={limit}").status() == 400 }
 
     for cursor in [dana.get("/components?limit=1").text_at("next"), "pet", "706574", "m7", "mff"] {
@@ -144,7 +138,7 @@ test "a page can end on a name with any characters" {
   with_server(() => {
     rows = names.reversed().map(name => "{name} 10 0")
     declare("acme/odd", rows.map(row => row[..]))
-    expect pages_of(signed_in("acme"), 1).flat_map(page => page)
+    expect items_by_page(signed_in("acme"), 1).flat_map(page => page)
       == names.map(name => "{name} / 1 / acme")
   })
 }
@@ -192,7 +186,7 @@ test "everyone's pages agree with a plain model" (steps: Steps, limit: Few) {
       }
 
       for caller in ["dana", "acme", "acme2", "bolt"] {
-        pages = pages_of(signed_in(caller), limit)
+        pages = items_by_page(signed_in(caller), limit)
         expected = expected_for(caller, latest)
         expect pages.flat_map(page => page) == expected
         expect pages.size == max(expected.size.ceil_div(limit), 1)

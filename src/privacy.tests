@@ -135,7 +135,7 @@ test "no cursor, even a borrowed or a forged one, shows that competitors have wr
     }
 
     cursors.push(signed_in("bolt").get("/components?limit=1").text_at("next"))
-    before = pages_of(outsider, lists, cursors)
+    before = bodies_from_each_cursor(outsider, lists, cursors)
     for write in writes {
       (rival, id) = (signed_in(write.rival.name), "{write.rival.name}/{write.code.name}")
       expect put_component(rival, id).status() < 300
@@ -144,12 +144,12 @@ test "no cursor, even a borrowed or a forged one, shows that competitors have wr
       }
     }
 
-    expect pages_of(outsider, lists, cursors) == before
+    expect bodies_from_each_cursor(outsider, lists, cursors) == before
   })
 }
 
 // With a limit of 2, a page ends just at the client's last row.
-fn pages_of(client: TestClient, lists: [Str], cursors: [Text]) -> List<Text> {
+fn bodies_from_each_cursor(client: TestClient, lists: [Str], cursors: [Text]) -> List<Text> {
   var pages = List<Text>()
   for list in lists {
     for cursor in cursors {

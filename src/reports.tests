@@ -2,7 +2,7 @@ import tasks
 import server/scenarios { power_loss, start, wait }
 import ./helpers {
   add_assembly, add_report, declare, design, draft, figures_at, put_component, put_declaration,
-  signed_in, with_server,
+  refusal, signed_in, totals_of, with_server,
 }
 
 with scenarios
@@ -26,8 +26,6 @@ fn set_up() -> Goods {
 fn Goods.year(self, pins: [(Text, Int)] = []) -> Text {
   draft([(@pallet, 10), (@case, 3), (@pack, 2), (@pack, 3)], pins)
 }
-
-fn refusal(reply: scenarios.Reply) -> Text { "{reply.status()} {reply.text_at("error")}" }
 
 test "designers share drafts, which survive a power failure and are listed without their lines" {
   with_server(() => {
@@ -137,8 +135,6 @@ test "when one designer deletes a pallet as another ships it, only one succeeds"
     expect statuses == [204, 422] or statuses == [409, 201]
   })
 }
-
-fn totals_of(report: Str) -> scenarios.Reply { signed_in("dana").get("{report}/totals") }
 
 test "a draft's totals cover all of its shipments, and follow the declarations that it doesn't pin" {
   with_server(() => {

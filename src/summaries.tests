@@ -1,11 +1,10 @@
-import server/scenarios { Reply }
+import server/scenarios
 import ./helpers {
-  add_assembly, declare, design, figures_at, put_component, put_declaration, signed_in, with_server,
+  add_assembly, declare, design, figures_at, put_component, put_declaration, signed_in, totals_of,
+  with_server,
 }
 
 with scenarios
-
-fn totals_of(id: Str) -> Reply { signed_in("dana").get("/assemblies/{id}/totals") }
 
 test "a pallet's total has each level's own packaging, and a share that's weighted by mass" {
   with_server(() => {
@@ -18,9 +17,9 @@ test "a pallet's total has each level's own packaging, and a share that's weight
     case = add_assembly(dana, "case", [(pack, 4), ("bolt/box", 1)])
     pallet = add_assembly(dana, "pallet", [(case, 40), ("bolt/pallet", 1)])
 
-    expect figures_at(totals_of(pack), "total") == "135.6 37.5 27.65"
-    expect figures_at(totals_of(case), "total") == "842.4 390 46.30"
-    reply = totals_of(pallet)
+    expect figures_at(totals_of("/assemblies/{pack}"), "total") == "135.6 37.5 27.65"
+    expect figures_at(totals_of("/assemblies/{case}"), "total") == "842.4 390 46.30"
+    reply = totals_of("/assemblies/{pallet}")
     expect reply.json_at("complete") == "true" and reply.json_at("declared_so_far") == "null"
     expect figures_at(reply, "total") == "58696 15600 26.58"
     expect reply.int_at("total.materials.size") == 3
@@ -30,7 +29,7 @@ test "a pallet's total has each level's own packaging, and a share that's weight
     expect figures_at(reply, "total.materials.2") == "25000 0 0.00"
     expect reply.json_at("components.0")
       == `{"supplier":"acme","code":"bottle","name":"A part","count":"960","revision":1}`
-    expect totals_of("nothing").status() == 404
+    expect totals_of("/assemblies/nothing").status() == 404
   })
 }
 
@@ -40,24 +39,24 @@ test "a total is withheld until everything inside is declared, and then follows 
     for id in ["acme/bottle", "bolt/box"] { _ = put_component(dana, id) }
     pack = add_assembly(dana, "pack", [("acme/bottle", 6)])
     case = add_assembly(dana, "case", [(pack, 4), ("bolt/box", 1)])
-    expect totals_of(case).int_at("missing.size") == 2
-    expect totals_of(case).json_at("declared_so_far.recycled_percent") == "null"
+    expect totals_of("/assemblies/{case}").int_at("missing.size") == 2
+    expect totals_of("/assemblies/{case}").json_at("declared_so_far.recycled_percent") == "null"
 
     declare("bolt/box", ["paper 300 80"])
-    partial = totals_of(case)
+    partial = totals_of("/assemblies/{case}")
     expect partial.json_at("complete") == "false" and partial.json_at("total") == "null"
     expect figures_at(partial, "declared_so_far") == "300 240 80.00"
     expect partial.json_at("missing")
       == `[{"supplier":"acme","code":"bottle","name":"A part","count":"24","revision":null}]`
 
     declare("acme/bottle", ["pet 25 0"])
-    expect figures_at(totals_of(case), "total") == "900 240 26.67"
+    expect figures_at(totals_of("/assemblies/{case}"), "total") == "900 240 26.67"
     declare("acme/bottle", ["pet 12.5 100"])
-    expect figures_at(totals_of(case), "total") == "600 540 90.00"
-    expect totals_of(case).int_at("components.0.revision") == 2
+    expect figures_at(totals_of("/assemblies/{case}"), "total") == "600 540 90.00"
+    expect totals_of("/assemblies/{case}").int_at("components.0.revision") == 2
 
     expect dana.put("/assemblies/{pack}", design("pack", [("acme/bottle", 1)])).status() == 200
-    expect figures_at(totals_of(case), "total") == "350 290 82.86"
+    expect figures_at(totals_of("/assemblies/{case}"), "total") == "350 290 82.86"
   })
 }
 
@@ -66,8 +65,8 @@ test "names that look the same are one material, and a name that shows nothing i
     declare("acme/bottle", ["PET 20 100"])
     declare("bolt/cap", ["\u{feff}PET 2 0"])  // A spreadsheet's export begins with this mark.
     pack = add_assembly(signed_in("dana"), "pack", [("acme/bottle", 1), ("bolt/cap", 1)])
-    expect totals_of(pack).text_at("total.materials.0.material") == "pet"
-    expect figures_at(totals_of(pack), "total.materials.0") == "22 20 90.91"
+    expect totals_of("/assemblies/{pack}").text_at("total.materials.0.material") == "pet"
+    expect figures_at(totals_of("/assemblies/{pack}"), "total.materials.0") == "22 20 90.91"
 
     expect put_declaration(signed_in("bolt"), "bolt/cap", ["\u{200b} 2 0"]).status() == 400
   })
