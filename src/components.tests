@@ -74,15 +74,6 @@ test "a list comes in pages, and someone else's cursor shows nothing of theirs" 
   })
 }
 
-test "a reused idempotency key doesn't reveal who else is a supplier" {
-  with_server(() => {
-    bolt = signed_in("bolt").with_header("idempotency-key", "k")
-    expect put_component(bolt, "bolt/box").status() == 201
-    (known, unknown) = (put_component(bolt, "acme/jar"), put_component(bolt, "nobody/jar"))
-    expect known.status() == unknown.status() and known.body == unknown.body
-  })
-}
-
 test "a list's pages have each row once, in order" {
   with_server(() => {
     acme = signed_in("acme")

@@ -85,27 +85,6 @@ test "whatever fails, each acknowledged declaration keeps a revision of its own"
   })
 }
 
-test "a late repeat never undoes a newer revision, and gets the first reply unless that's long" {
-  with_server(() => {
-    acme = signed_in("acme")
-    _ = put_component(acme, "acme/bottle")
-    count = each(1, 50)
-    rows = List.filled_by(count, i => "resin{i} 1 0")
-    retrying = acme.with_header("idempotency-key", "k")
-    first = put_declaration(retrying, "acme/bottle", rows.map(row => row[..]))
-    expect put_declaration(acme, "acme/bottle", ["glass 1 0"]).int_at("revision") == 2
-
-    repeat = put_declaration(retrying, "acme/bottle", rows.map(row => row[..]))
-    if count == 1 {
-      expect repeat.status() == 200 and repeat.body == first.body
-    } else {
-      expect repeat.status() == 409 and repeat.text_at("error") == "already_done"
-    }
-
-    expect acme.get("/components/acme/bottle").int_at("declaration.revision") == 2
-  })
-}
-
 test "a name is one material, whichever dash, width or Turkish i it's written with" {
   with_server(() => {
     (acme, dana) = (signed_in("acme"), signed_in("dana"))

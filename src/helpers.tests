@@ -103,3 +103,9 @@ pub fn pages_of(client: TestClient, path: Str, limit: Int) -> List<Reply> {
     cursor = page.text_at("next")
   }
 }
+
+pub fn fingerprint_now(report: Str) -> Text { totals_of(report).text_at("fingerprint") }
+
+pub fn file_with(report: Str, fingerprint: Str) -> Reply {
+  signed_in("dana").post("{report}/file?fingerprint={fingerprint}", "")
+}

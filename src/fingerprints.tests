@@ -1,0 +1,57 @@
+// When a draft's fingerprint changes, and what a filing does with one.
+import server/scenarios { start }
+import ./helpers {
+  add_assembly, add_report, declare, draft, file_with, fingerprint_now, put_component, refusal,
+  signed_in, totals_of, with_server,
+}
+
+with scenarios
+
+test "a filing that has a fingerprint files only the draft and totals that came with it" {
+  with_server(() => {
+    dana = signed_in("dana")
+    declare("bolt/film", ["LDPE 10 0"])
+    sent = draft([(add_assembly(dana, "pack", [("bolt/film", 1)]), 1)])
+    report = add_report(dana, sent)
+    expect totals_of(report).text_at("total.grams") == "10"
+    first = fingerprint_now(report)
+    declare("acme/bottle", ["PET 20 0"])
+    start([])
+    expect fingerprint_now(report) == first
+
+    declare("bolt/film", ["LDPE 1000 0"])
+    for stale in [first[..], "", "%20", "%ff", "%", "x&fingerprint=y"] {
+      expect refusal(file_with(report, stale)) == "409 changed"
+    }
+
+    expect totals_of(report).text_at("status") == "draft"
+    expect totals_of(report).text_at("total.grams") == "1000"
+    second = fingerprint_now(report)
+    expect second != first
+
+    expect signed_in("eli").put(report, sent.replace("-12-31", "-12-30")).status() == 200
+    expect refusal(file_with(report, second)) == "409 changed"
+    expect file_with(report, fingerprint_now(report)).status() == 200
+    expect totals_of(report).text_at("total.grams") == "1000"
+    expect not totals_of(report).contains("fingerprint")
+    expect refusal(file_with(report, first)) == "409 already_filed"
+    expect file_with("/reports/nothing", first).status() == 404
+  })
+}
+
+test "an incomplete draft is refused as that first, and a filing needn't have a fingerprint" {
+  with_server(() => {
+    dana = signed_in("dana")
+    _ = put_component(dana, "bolt/cap")
+    report = add_report(dana, draft([(add_assembly(dana, "pack", [("bolt/cap", 1)]), 1)]))
+    earlier = fingerprint_now(report)
+    expect refusal(file_with(report, earlier)) == "409 incomplete"
+    expect refusal(file_with(report, "x")) == "409 incomplete"
+
+    declare("bolt/cap", ["HDPE 2 0"])
+    expect refusal(file_with(report, earlier)) == "409 changed"
+    expect refusal(dana.post("{report}/file?fingerprint", "")) == "409 changed"
+    expect dana.post("{report}/file{each("", "?", "?other=%ff&other=%")}", "").status() == 200
+    expect totals_of(report).text_at("total.grams") == "2"
+  })
+}
