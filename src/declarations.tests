@@ -1,8 +1,6 @@
 import tasks
 import server/scenarios { power_loss, start }
-import ./helpers {
-  add_assembly, figures_at, put_component, put_declaration, signed_in, with_server,
-}
+import ./helpers { put_component, put_declaration, signed_in, with_server }
 
 with scenarios
 
@@ -82,29 +80,5 @@ test "whatever fails, each acknowledged declaration keeps a revision of its own"
       at = history.int_at("items.size") - reply.int_at("revision")
       expect history.text_at("items.{at}.materials.0.material") == "resin{i}"
     }
-  })
-}
-
-test "a name is one material, whichever dash, width or Turkish i it's written with" {
-  with_server(() => {
-    (acme, dana) = (signed_in("acme"), signed_in("dana"))
-    helpers.declare("acme/film", ["PE-LD 10 0"])
-    helpers.declare("bolt/wrap", ["PE\u{2011}LD 5 30"])
-    helpers.declare("bolt/sleeve", ["ＰＥ－ＬＤ 5 50"])
-    pack = add_assembly(dana, "pack", [("acme/film", 1), ("bolt/wrap", 1), ("bolt/sleeve", 1)])
-    totals = dana.get("/assemblies/{pack}/totals")
-    expect totals.int_at("total.materials.size") == 1
-    expect totals.text_at("total.materials.0.material") == "pe-ld"
-    expect figures_at(totals, "total.materials.0") == "20 4 20.00"
-    expect dana.get("/materials").json_at("items")
-      == `[{"material":"pe-ld","components":3,"suppliers":["acme","bolt"]}]`
-
-    twice = put_declaration(acme, "acme/film", ["KAĞIT 1 0", "Kağıt 1 0"])
-    expect twice.status() == 400 and twice.contains("is listed twice")
-
-    // The last of these is in Cyrillic.
-    four = put_declaration(acme, "acme/film", ["ALÜMİNYUM 1 0", "Kağıt 1 0", "PET 1 0", "РЕТ 1 0"])
-    expect List.filled_by(4, at => four.text_at("materials.{at}.material")).join(" ")
-      == "alüminyum kağit pet рет"
   })
 }

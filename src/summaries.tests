@@ -1,7 +1,6 @@
 import server/scenarios
 import ./helpers {
-  add_assembly, declare, design, figures_at, put_component, put_declaration, signed_in, totals_of,
-  with_server,
+  add_assembly, declare, design, figures_at, put_component, signed_in, totals_of, with_server,
 }
 
 with scenarios
@@ -57,17 +56,5 @@ test "a total is withheld until everything inside is declared, and then follows 
 
     expect dana.put("/assemblies/{pack}", design("pack", [("acme/bottle", 1)])).status() == 200
     expect figures_at(totals_of("/assemblies/{case}"), "total") == "350 290 82.86"
-  })
-}
-
-test "names that look the same are one material, and a name that shows nothing is refused" {
-  with_server(() => {
-    declare("acme/bottle", ["PET 20 100"])
-    declare("bolt/cap", ["\u{feff}PET 2 0"])  // A spreadsheet's export begins with this mark.
-    pack = add_assembly(signed_in("dana"), "pack", [("acme/bottle", 1), ("bolt/cap", 1)])
-    expect totals_of("/assemblies/{pack}").text_at("total.materials.0.material") == "pet"
-    expect figures_at(totals_of("/assemblies/{pack}"), "total.materials.0") == "22 20 90.91"
-
-    expect put_declaration(signed_in("bolt"), "bolt/cap", ["\u{200b} 2 0"]).status() == 400
   })
 }

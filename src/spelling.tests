@@ -1,4 +1,9 @@
 // No claim says which spellings are one material, so these try what a reader would take for one.
+import server/scenarios
+import ./helpers {
+  add_assembly, declare, figures_at, put_declaration, signed_in, totals_of, with_server,
+}
+import ./materials { Material, normalize }
 
 // Marks from spreadsheets, word processors and web pages, and control characters.
 const unseen: List<Text> = [
@@ -116,4 +121,41 @@ test "a name's length is that of its stored form" {
   for wide in ["Ｐ", "İ", "\u{2011}"] {
     expect stored_name(wide.repeat(100))?.size == 100 and stored_name(wide.repeat(101)) is none
   }
+}
+
+test "names that look the same are one material, and a name that shows nothing is refused"
+    with scenarios {
+  with_server(() => {
+    declare("acme/bottle", ["PET 20 100"])
+    declare("bolt/cap", ["\u{feff}PET 2 0"])  // A spreadsheet's export begins with this mark.
+    pack = add_assembly(signed_in("dana"), "pack", [("acme/bottle", 1), ("bolt/cap", 1)])
+    expect totals_of("/assemblies/{pack}").text_at("total.materials.0.material") == "pet"
+    expect figures_at(totals_of("/assemblies/{pack}"), "total.materials.0") == "22 20 90.91"
+
+    expect put_declaration(signed_in("bolt"), "bolt/cap", ["\u{200b} 2 0"]).status() == 400
+  })
+}
+
+test "a name is one material, whichever dash, width or Turkish i it's written with" with scenarios {
+  with_server(() => {
+    (acme, dana) = (signed_in("acme"), signed_in("dana"))
+    declare("acme/film", ["PE-LD 10 0"])
+    declare("bolt/wrap", ["PE\u{2011}LD 5 30"])
+    declare("bolt/sleeve", ["ＰＥ－ＬＤ 5 50"])
+    pack = add_assembly(dana, "pack", [("acme/film", 1), ("bolt/wrap", 1), ("bolt/sleeve", 1)])
+    totals = totals_of("/assemblies/{pack}")
+    expect totals.int_at("total.materials.size") == 1
+    expect totals.text_at("total.materials.0.material") == "pe-ld"
+    expect figures_at(totals, "total.materials.0") == "20 4 20.00"
+    expect dana.get("/materials").json_at("items")
+      == `[{"material":"pe-ld","components":3,"suppliers":["acme","bolt"]}]`
+
+    twice = put_declaration(acme, "acme/film", ["KAĞIT 1 0", "Kağıt 1 0"])
+    expect twice.status() == 400 and twice.contains("is listed twice")
+
+    // The last of these is in Cyrillic.
+    four = put_declaration(acme, "acme/film", ["ALÜMİNYUM 1 0", "Kağıt 1 0", "PET 1 0", "РЕТ 1 0"])
+    expect List.filled_by(4, at => four.text_at("materials.{at}.material")).join(" ")
+      == "alüminyum kağit pet рет"
+  })
 }
