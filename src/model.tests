@@ -4,7 +4,7 @@ import decimal
 import json
 import server/scenarios { Reply, kill, start }
 import ./helpers {
-  add_assembly, design, draft, put_component, put_declaration, signed_in, with_server,
+  add_assembly, design, draft, put_component, put_declaration, signed_in, totals_of, with_server,
 }
 
 type Slot = Int where 0 <= it < 4
@@ -42,7 +42,7 @@ const level_order: List<Text> = ["pack", "case", "pallet"]
 data View { report: Text, totals: Text, fingerprint: Text }
 
 fn view_of(path: Str) -> View {
-  totals = signed_in("dana").get("{path}/totals")
+  totals = totals_of(path)
   fingerprint = totals.text_at("fingerprint")
   expect fingerprint.percent_encode() == fingerprint
   report = signed_in("dana").get(path).body
@@ -51,12 +51,15 @@ fn view_of(path: Str) -> View {
 
 fn View.reads_as(self, other: View) -> Bool { @report == other.report and @totals == other.totals }
 
+// There are four assemblies, and `levels`, `ids`, `contents` and `names` have an item for each.
 type Model {
+  levels: List<Text>,
+  ids: List<Text>,
+  contents: List<Contents>,
+  names: List<Text>,
   declared: Map<Int, List<Layer>> = Map(),
   revisions: Map<Int, Int> = Map(),
   history: Map<(Int, Int), List<Layer>> = Map(),
-  contents: List<Contents>,
-  names: List<Text>,
   draft: (Text, Plan)? = none,     // with its path
   checked: View? = none,           // what a designer last looked at, and will file with
   views: Set<View> = Set(),        // every way that a draft has read
@@ -76,13 +79,13 @@ fn Model.pieces(self, thing: Thing) -> List<Int> {
 }
 
 // The pieces in an assembly that are directly listed by one of this level.
-fn Model.pieces_at(self, slot: Slot, levels: [Str], level: Str) -> List<Int> {
+fn Model.pieces_at(self, slot: Slot, level: Str) -> List<Int> {
   var pieces = List<Int>()
   for (thing, quantity) in @contents[slot] {
     for _ in 0..quantity {
       match thing {
-        :part(part) => if levels[slot] == level { pieces.push(part) }
-        :assembly(inner) => pieces.append(@pieces_at(inner, levels, level))
+        :part(part) => if @levels[slot] == level { pieces.push(part) }
+        :assembly(inner) => pieces.append(@pieces_at(inner, level))
       }
     }
   }
@@ -174,7 +177,7 @@ fn Plan.pieces(self, model: Model) -> List<Int> {
   @shipped().flat_map(slot => model.pieces(:assembly(slot)))
 }
 
-fn expect_report(reply: Reply, model: Model, levels: [Str], plan: Plan) {
+fn expect_report(reply: Reply, model: Model, plan: Plan) {
   pinned = model.pinned(plan) else panic("a draft's pins exist")
   expect_summary(reply, pinned, plan.pieces(model))
 
@@ -182,16 +185,34 @@ fn expect_report(reply: Reply, model: Model, levels: [Str], plan: Plan) {
   expect reply.int_at("{shown}.levels.size") == 3
   for at, level in level_order {
     expect reply.text_at("{shown}.levels.{at}.level") == level
-    pieces = plan.shipped().flat_map(slot => model.pieces_at(slot, levels, level))
+    pieces = plan.shipped().flat_map(slot => model.pieces_at(slot, level))
     expect_breakdown(reply, "{shown}.levels.{at}", pinned, pieces)
   }
 }
 
+fn expect_shipments(reply: Reply, model: Model, plan: Plan) {
+  is_filed = reply.text_at("status") == "filed"
+  expect reply.int_at("shipments.size") == plan.shipments.size
+  for at, (slot, quantity) in plan.shipments {
+    line = json.object().put("id", model.ids[slot]).put("quantity", Int(quantity))
+    shown = if is_filed {
+      line.put("name", model.names[slot]).put("level", model.levels[slot])
+    } else {
+      line
+    }
+
+    expect reply.json_at("shipments.{at}") == shown.finish()
+  }
+}
+
+// Each action is done to both the server and the model, and its reply is checked.
+
 // Replaces the draft, or adds one if there's none.
-fn ship(edit model: Model, ids: [Text], plan: Plan) {
+fn ship(edit model: Model, plan: Plan) {
   var pins = List<(Text, Int)>()
   for part, pin in plan.pins { pins.push((parts[part], pin else continue)) }
-  body = draft(plan.shipments.map(((slot, quantity)) => (copy ids[slot], Int(quantity))), pins)
+  shipments = plan.shipments.map(((slot, quantity)) => (copy model.ids[slot], Int(quantity)))
+  body = draft(shipments, pins)
   dana = signed_in("dana")
   reply = if model.draft is some((path, _)) {
     dana.put(path, body)
@@ -206,22 +227,7 @@ fn ship(edit model: Model, ids: [Text], plan: Plan) {
   }
 }
 
-fn expect_shipments(reply: Reply, model: Model, levels: [Str], ids: [Text], plan: Plan) {
-  is_filed = reply.text_at("status") == "filed"
-  expect reply.int_at("shipments.size") == plan.shipments.size
-  for at, (slot, quantity) in plan.shipments {
-    line = json.object().put("id", ids[slot]).put("quantity", Int(quantity))
-    shown = if is_filed {
-      line.put("name", model.names[slot]).put("level", levels[slot])
-    } else {
-      line
-    }
-
-    expect reply.json_at("shipments.{at}") == shown.finish()
-  }
-}
-
-fn file(edit model: Model, levels: [Str], ids: [Text]) {
+fn file(edit model: Model) {
   (path, plan) = model.draft else return
   (now, checked) = (view_of(path), model.checked.take())
   query = checked.map(view => "?fingerprint={view.fingerprint}") else ""
@@ -237,9 +243,9 @@ fn file(edit model: Model, levels: [Str], ids: [Text]) {
   }
 
   expect reply.status() == 200
-  expect_shipments(reply, model, levels, ids, plan)
-  totals = signed_in("dana").get("{path}/totals")
-  expect_report(totals, model, levels, plan)
+  expect_shipments(reply, model, plan)
+  totals = totals_of(path)
+  expect_report(totals, model, plan)
   model.filed[path] = reply.body
   model.filed["{path}/totals"] = totals.body
   model.draft = none
@@ -260,85 +266,106 @@ fn declare(edit model: Model, slot: Slot, drawn: Layers) {
   expect reply.status() == 200 and reply.int_at("revision") == model.revisions.get(slot)
 }
 
-// There are four assemblies, which have these levels.
-fn expect_agreement(levels: [Str], actions: [Action]) {
-  dana = signed_in("dana")
-  for part in parts { _ = put_component(dana, part) }
-  var ids = List.filled_by(4, slot => add_assembly(dana, levels[slot], [(parts[slot], 1)]))
-  var model = Model {
-    contents: [[(:part(0), 1)], [(:part(1), 1)], [(:part(2), 1)], [(:part(3), 1)]],
-    names: levels.map(level => "A {level}"),
-  }
+fn rank(level: Str) -> Int { level_order.find(level) else panic("it's a level") }
 
-  for step, action in actions {
-    match action {
-      :declare(slot, layers) => declare(edit model, slot, layers)
-      :fill(slot, contents) => {
-        lines = contents.map(((thing, quantity)) => match thing {
-          :part(at) => (copy parts[at], Int(quantity))
-          :assembly(at) => (copy ids[at], Int(quantity))
-        })
+fn fill(edit model: Model, slot: Slot, contents: Contents, name: Str) {
+  level = model.levels[slot]
+  lines = contents.map(((thing, quantity)) => match thing {
+    :part(at) => (copy parts[at], Int(quantity))
+    :assembly(at) => (copy model.ids[at], Int(quantity))
+  })
 
-        is_too_high = contents.any(
-          ((thing, _)) => thing is :assembly(at) and rank(levels[at]) > rank(levels[slot])
-        )
-        is_cycle = contents.any(((thing, _)) => model.reaches(thing, slot))
-        name = "Design {step}"
-        status = dana.put("/assemblies/{ids[slot]}", design(levels[slot], lines, name)).status()
-        expect status == if is_too_high { 422 } else if is_cycle { 409 } else { 200 }
-        if status == 200 {
-          model.contents[slot] = contents
-          model.names[slot] = name
-        }
-      }
-      :recreate(slot) => {
-        is_held = model.contents.any(lines => lines.any(((thing, _)) => thing == :assembly(slot)))
-          or (model.draft is some((_, plan)) and plan.shipped().has(slot))
-        expect dana.delete("/assemblies/{ids[slot]}").status() == if is_held { 409 } else { 204 }
-        if not is_held {
-          ids[slot] = add_assembly(dana, levels[slot], [(parts[slot], 1)])
-          model.contents[slot] = [(:part(slot), 1)]
-          model.names[slot] = "A {levels[slot]}"
-        }
-      }
-      :ship(plan) => ship(edit model, ids, plan)
-      :check => model.checked = model.draft.map(((path, _)) => view_of(path))
-      :file => file(edit model, levels, ids)
-      :crash => {
-        kill()
-        start([])
-      }
-    }
-
-    for slot in 0..4 {
-      expect_summary(
-        dana.get("/assemblies/{ids[slot]}/totals"),
-        model,
-        model.pieces(:assembly(slot)),
-      )
-    }
-
-    if model.draft is some((path, plan)) {
-      expect_shipments(dana.get(path), model, levels, ids, plan)
-      expect_report(dana.get("{path}/totals"), model, levels, plan)
-      now = view_of(path)
-      expect model.views.all(view => (view.fingerprint == now.fingerprint) == view.reads_as(now))
-      model.views.add(now)
-    }
-
-    for path, body in model.filed { expect dana.get(path).body == body }
+  is_too_high =
+    contents.any(((thing, _)) => thing is :assembly(at) and rank(model.levels[at]) > rank(level))
+  is_cycle = contents.any(((thing, _)) => model.reaches(thing, slot))
+  reply = signed_in("dana").put("/assemblies/{model.ids[slot]}", design(level, lines, name))
+  expect reply.status() == if is_too_high { 422 } else if is_cycle { 409 } else { 200 }
+  if reply.status() == 200 {
+    model.contents[slot] = contents
+    model.names[slot] = name
   }
 }
 
-fn rank(level: Str) -> Int { level_order.find(level) else panic("it's a level") }
+// Deletes the assembly if it can, and adds another as it was at first.
+fn recreate(edit model: Model, slot: Slot) {
+  dana = signed_in("dana")
+  is_held = model.contents.any(lines => lines.any(((thing, _)) => thing == :assembly(slot)))
+    or (model.draft is some((_, plan)) and plan.shipped().has(slot))
+  expect dana.delete("/assemblies/{model.ids[slot]}").status() == if is_held { 409 } else { 204 }
+  if is_held { return }
+
+  model.ids[slot] = add_assembly(dana, model.levels[slot], [(parts[slot], 1)])
+  model.contents[slot] = [(:part(slot), 1)]
+  model.names[slot] = "A {model.levels[slot]}"
+}
+
+fn carry_out(edit model: Model, action: Action, step: Int) {
+  match action {
+    :declare(slot, layers) => declare(edit model, slot, layers)
+    :fill(slot, contents) => fill(edit model, slot, contents, "Design {step}")
+    :recreate(slot) => recreate(edit model, slot)
+    :ship(plan) => ship(edit model, plan)
+    :check => model.checked = model.draft.map(((path, _)) => view_of(path))
+    :file => file(edit model)
+    :crash => {
+      kill()
+      start([])
+    }
+  }
+}
+
+// Registers the parts, and adds an assembly of each level that holds one of its own part.
+fn set_up(levels: [Str]) -> Model {
+  dana = signed_in("dana")
+  for part in parts { _ = put_component(dana, part) }
+  Model {
+    levels: levels.map(level => "{level}"),
+    ids: List.filled_by(4, slot => add_assembly(dana, levels[slot], [(parts[slot], 1)])),
+    contents: [[(:part(0), 1)], [(:part(1), 1)], [(:part(2), 1)], [(:part(3), 1)]],
+    names: levels.map(level => "A {level}"),
+  }
+}
+
+// Compares the model with the server's every total and report.
+fn expect_agreement(model: Model) {
+  dana = signed_in("dana")
+  for slot in 0..4 {
+    totals = totals_of("/assemblies/{model.ids[slot]}")
+    expect_summary(totals, model, model.pieces(:assembly(slot)))
+  }
+
+  if model.draft is some((path, plan)) {
+    expect_shipments(dana.get(path), model, plan)
+    expect_report(totals_of(path), model, plan)
+  }
+
+  for path, body in model.filed { expect dana.get(path).body == body }
+}
+
+// The draft has an earlier view's fingerprint just when it reads as that view did.
+fn compare_fingerprints(edit model: Model) {
+  (path, _) = model.draft else return
+  now = view_of(path)
+  expect model.views.all(view => (view.fingerprint == now.fingerprint) == view.reads_as(now))
+  model.views.add(now)
+}
+
+fn run(levels: [Str], actions: [Action]) {
+  var model = set_up(levels)
+  for step, action in actions {
+    carry_out(edit model, action, step)
+    expect_agreement(model)
+    compare_fingerprints(edit model)
+  }
+}
 
 test "totals agree with counting every piece, in packs of packs" (actions: Actions) with scenarios {
-  with_server(() => expect_agreement(["pack", "pack", "pack", "pack"], actions))
+  with_server(() => run(["pack", "pack", "pack", "pack"], actions))
 }
 
 test "totals agree with counting every piece, in cases and pallets" (actions: Actions)
     with scenarios {
-  with_server(() => expect_agreement(["pack", "case", "case", "pallet"], actions))
+  with_server(() => run(["pack", "case", "case", "pallet"], actions))
 }
 
 // Drawn actions seldom fill every level, or give each of its components a declaration.
@@ -361,7 +388,7 @@ test "totals agree with counting every piece, on a full pallet" with scenarios {
     :recreate(3),
   ]
 
-  with_server(() => expect_agreement(["pack", "case", "case", "pallet"], actions))
+  with_server(() => run(["pack", "case", "case", "pallet"], actions))
 }
 
 // Nor do they often pin an old revision, or get as far as filing.
@@ -389,7 +416,7 @@ test "reports agree with counting every piece, before and after they're filed" w
     :crash,
   ]
 
-  with_server(() => expect_agreement(["pack", "case", "case", "pallet"], actions))
+  with_server(() => run(["pack", "case", "case", "pallet"], actions))
 }
 
 // Nor do they often file after a check. Each of these comes between the two.
@@ -421,5 +448,5 @@ test "a checked draft is filed just when it and its totals still read the same" 
     :ship(Plan { shipments: [(1, 2)], pins: unpinned }),
   ]
 
-  with_server(() => expect_agreement(["pack", "case", "case", "pallet"], actions))
+  with_server(() => run(["pack", "case", "case", "pallet"], actions))
 }
