@@ -1,6 +1,7 @@
 import tasks
 import server/scenarios { power_loss, start }
-import ./helpers { add_assembly, design, put_component, signed_in, with_server }
+import ./goods { set_up_pouch }
+import ./helpers { add_assembly, design, put_component, refusal_at, signed_in, with_server }
 
 with scenarios
 
@@ -94,6 +95,19 @@ test "an assembly can be edited, but keeps its level and never comes to hold its
     // Reaching one assembly by two ways isn't a cycle.
     expect dana.put("/assemblies/{outer}", design("pack", [(middle, 1), (inner, 1)])).status()
       == 200
+  })
+}
+
+test "an edit with several faults is refused for its level, its components, and then its assemblies" {
+  with_server(() => {
+    (pack, dana) = (set_up_pouch().pack, signed_in("dana"))
+    path = "/assemblies/{pack}"
+    unknown: List<(Text, Int)> = [("bolt/nothing", 1), ("nothing", 1)]
+    expect refusal_at(dana.put(path, design("case", unknown))) == "409 level_is_fixed at level"
+    expect refusal_at(dana.put(path, design("pack", unknown)))
+      == "422 unknown_component at components[0]"
+    expect refusal_at(dana.put(path, design("pack", [(pack, 1), ("nothing", 1)])))
+      == "422 unknown_assembly at assemblies[1]"
   })
 }
 

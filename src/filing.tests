@@ -1,9 +1,9 @@
 // Filing a draft, and what the filed report keeps.
 import server/scenarios { power_loss, start, wait }
-import ./goods { set_up }
+import ./goods { Pouch, set_up, set_up_pouch }
 import ./helpers {
-  add_report, declare, design, draft, figures_at, put_component, refusal, signed_in, totals_of,
-  with_server,
+  add_report, declare, design, draft, figures_at, put_component, refusal, signed_in, token_list,
+  totals_of, with_server,
 }
 
 with scenarios
@@ -91,5 +91,22 @@ test "a filed report keeps the name and level that each shipment had when it was
     start([])
     expect dana.get(report).json_at("shipments") == shipped
     expect totals_of(report).text_at("total.grams") == "3050"
+  })
+}
+
+test "a revoked supplier's component can't be renamed, but can be designed with, pinned and filed" {
+  with_server(() => {
+    Pouch { pack, report } = set_up_pouch()
+    start(["SUPPLIER_TOKENS={token_list(["acme"])}", "DESIGNER_TOKENS={token_list(["dana"])}"])
+    dana = signed_in("dana")
+    expect put_component(dana, "bolt/film", "Thin film").status() == 404
+
+    case = dana.post("/assemblies", design("case", [("bolt/film", 1), (pack, 1)]))
+    expect case.status() == 201
+    expect dana.put(report, draft([(case.text_at("id"), 1)], [("bolt/film", 1)])).status() == 200
+    expect dana.post("{report}/file", "").status() == 200
+    totals = totals_of(report)
+    expect totals.text_at("total.grams") == "20"
+    for at, grams in ["10", "10", "0"] { expect totals.text_at("total.levels.{at}.grams") == grams }
   })
 }

@@ -1,5 +1,6 @@
 // When a draft's fingerprint changes, and what a filing does with one.
 import server/scenarios { start }
+import ./goods { Pouch, set_up_pouch }
 import ./helpers {
   add_assembly, add_report, declare, draft, file_with, fingerprint_now, put_component, refusal,
   signed_in, totals_of, with_server,
@@ -53,5 +54,37 @@ test "an incomplete draft is refused as that first, and a filing needn't have a 
     expect refusal(dana.post("{report}/file?fingerprint", "")) == "409 changed"
     expect dana.post("{report}/file{each("", "?", "?other=%ff&other=%")}", "").status() == 200
     expect totals_of(report).text_at("total.grams") == "2"
+  })
+}
+
+test "a fingerprint comes back when its draft does, but not when only the grams do" {
+  with_server(() => {
+    Pouch { pack, report } = set_up_pouch()
+    (eli, first) = (signed_in("eli"), fingerprint_now(report))
+    expect eli.put(report, draft([(pack, 2)])).status() == 200
+    expect fingerprint_now(report) != first
+    expect eli.put(report, draft([(pack, 1)])).status() == 200
+    expect fingerprint_now(report) == first
+
+    for grams in [12, 10] { declare("bolt/film", ["LDPE {grams} 0"]) }
+    totals = totals_of(report)
+    expect totals.text_at("total.grams") == "10" and totals.int_at("components.0.revision") == 3
+    expect refusal(file_with(report, first)) == "409 changed"
+  })
+}
+
+test "a pin keeps a fingerprint through a revision, but not through a renaming" {
+  with_server(() => {
+    Pouch { pack, report } = set_up_pouch()
+    expect signed_in("dana").put(report, draft([(pack, 1)], [("bolt/film", 1)])).status() == 200
+    pinned = fingerprint_now(report)
+    declare("bolt/film", ["LDPE 12 0"])
+    expect fingerprint_now(report) == pinned
+
+    expect put_component(signed_in("bolt"), "bolt/film", "Thin film").status() == 200
+    totals = totals_of(report)
+    expect totals.text_at("total.grams") == "10" and totals.int_at("components.0.revision") == 1
+    expect totals.text_at("components.0.name") == "Thin film"
+    expect fingerprint_now(report) != pinned
   })
 }

@@ -1,5 +1,5 @@
 // The goods that most tests of reports ship.
-import ./helpers { add_assembly, declare, draft, put_component, signed_in }
+import ./helpers { add_assembly, add_report, declare, design, draft, put_component, signed_in }
 
 pub data Goods { pack: Text, case: Text, pallet: Text }
 
@@ -19,4 +19,15 @@ pub fn set_up() -> Goods {
 
 pub fn Goods.year(self, pins: [(Text, Int)] = []) -> Text {
   draft([(@pallet, 10), (@case, 3), (@pack, 2), (@pack, 3)], pins)
+}
+
+// `pack` is an id, and `report` is a path.
+pub data Pouch { pack: Text, report: Text }
+
+// A pack of one film, and a draft that ships one such pack.
+pub fn set_up_pouch() -> Pouch {
+  dana = signed_in("dana")
+  declare("bolt/film", ["LDPE 10 0"])
+  pack = dana.post("/assemblies", design("pack", [("bolt/film", 1)], "Pouch")).text_at("id")
+  Pouch { pack, report: add_report(dana, draft([(pack, 1)])) }
 }

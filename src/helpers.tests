@@ -93,6 +93,9 @@ pub fn totals_of(path: Str) -> Reply { signed_in("dana").get("{path}/totals") }
 // Returns a reply's status and the code of its error, as in "409 in_use".
 pub fn refusal(reply: Reply) -> Text { "{reply.status()} {reply.text_at("error")}" }
 
+// The same, with the field at fault, as in "422 unknown_assembly at shipments[0]".
+pub fn refusal_at(reply: Reply) -> Text { "{refusal(reply)} at {reply.text_at("field")}" }
+
 // Follows a list to its end, with each cursor put in the URL as it is.
 pub fn pages_of(client: TestClient, path: Str, limit: Int) -> List<Reply> {
   var pages = List<Reply>(), cursor = ""

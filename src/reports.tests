@@ -1,7 +1,7 @@
 // Adding, listing, replacing and deleting drafts, and who may call the reports' routes.
 import server/scenarios { power_loss, start }
-import ./goods { set_up }
-import ./helpers { add_report, draft, refusal, signed_in, with_server }
+import ./goods { set_up, set_up_pouch }
+import ./helpers { add_report, draft, refusal, refusal_at, signed_in, with_server }
 
 with scenarios
 
@@ -73,6 +73,16 @@ test "a bad draft is refused, and stores nothing" {
     expect refusal(no_pallet) == "422 unknown_assembly"
     expect no_pallet.text_at("field") == "shipments[1]"
     expect dana.get("/reports").int_at("items.size") == 0
+  })
+}
+
+test "a draft with several faults is refused for a repeated pin, its shipments, and then its pins" {
+  with_server(() => {
+    (report, dana) = (set_up_pouch().report, signed_in("dana"))
+    once = dana.put(report, draft([("nothing", 1)], [("bolt/film", 9)]))
+    expect refusal_at(once) == "422 unknown_assembly at shipments[0]"
+    twice = dana.put(report, draft([("nothing", 1)], [("bolt/film", 9), ("bolt/film", 9)]))
+    expect twice.status() == 400 and twice.text_at("field") == "pins[1]"
   })
 }
 

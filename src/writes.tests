@@ -1,9 +1,10 @@
 // Writes that are repeated with an Idempotency-Key.
 import tasks
-import server/scenarios
-import ./goods { set_up }
+import server/scenarios { start }
+import ./goods { Pouch, set_up, set_up_pouch }
 import ./helpers {
-  add_report, draft, put_component, put_declaration, refusal, signed_in, with_server,
+  add_report, draft, fingerprint_now, put_component, put_declaration, refusal, signed_in,
+  with_server,
 }
 
 with scenarios
@@ -52,5 +53,42 @@ test "copies of a write that race under one key all get its reply" {
 
     other = add_report(dana, sent)
     expect refusal(retrying.post("{other}/file", sent)) == "409 key_reused"
+  })
+}
+
+test "each designer has their own keys, and a repeat doesn't bring a deleted draft back" {
+  with_server(() => {
+    pack = set_up_pouch().pack
+    sent = draft([(pack, 1)])
+    retrying = signed_in("dana").with_header("idempotency-key", "k")
+    first = retrying.post("/reports", sent)
+    elis = signed_in("eli").with_header("idempotency-key", "k").post("/reports", sent)
+    expect first.status() == 201 and elis.status() == 201
+    expect first.text_at("id") != elis.text_at("id")
+
+    report = "/reports/{first.text_at("id")}"
+    expect signed_in("dana").delete(report).status() == 204
+    repeat = retrying.post("/reports", sent)
+    expect repeat.status() == 201 and repeat.body == first.body
+    expect signed_in("dana").get(report).status() == 404
+    expect refusal(retrying.post("/reports", draft([(pack, 2)]))) == "409 key_reused"
+  })
+}
+
+test "a refused filing leaves its key free, and an accepted one's reply outlasts what it shipped" {
+  with_server(() => {
+    Pouch { pack, report } = set_up_pouch()
+    retrying = signed_in("dana").with_header("idempotency-key", "k")
+    expect refusal(retrying.post("{report}/file?fingerprint=x", "")) == "409 changed"
+    checked = "{report}/file?fingerprint={fingerprint_now(report)}"
+    first = retrying.post(checked, "")
+    expect first.status() == 200
+
+    expect signed_in("dana").delete("/assemblies/{pack}").status() == 204
+    start([])
+    repeat = retrying.post(checked, "")
+    expect repeat.status() == 200 and repeat.body == first.body
+    expect repeat.text_at("shipments.0.name") == "Pouch"
+    expect refusal(retrying.post("{report}/file", "")) == "409 key_reused"
   })
 }
