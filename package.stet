@@ -7,5 +7,5 @@ limits src/main.stet
   // `including` lets an operator link a subfolder to another disk, which they name in MORE_DATA.
   may edit ($DATA or data) including $MORE_DATA
   nobody may use saved_state.Tx.skip_proof
-  // Every write goes through src/state, which decides what's kept of its reply for a repeat.
-  only src/state may use saved_state.Database.write
+  // Every write goes through src/writes, which decides what's kept of its reply for a repeat.
+  only src/writes may use saved_state.Database.write

@@ -7,7 +7,8 @@ import server/verbs { Verbs }
 import ./access { Designer }
 import ./designs { Assembly }
 import ./paging { PageReply, Paging }
-import ./state { database, write_as, write_with_receipt }
+import ./state { database }
+import ./writes { write_dropping_long_reply, write_keeping_id }
 
 pub fn add_routes(edit router: http.Router<Text>) {
   router.read("GET /assemblies", list)
@@ -39,7 +40,7 @@ fn show(designer: Designer, request: Request, id: Str) -> AssemblyReply {
 }
 
 fn create(designer: Designer, request: Request, assembly: Assembly) -> Response {
-  write_with_receipt(
+  write_keeping_id(
     request,
     designer,
     (state, tx) => {
@@ -52,7 +53,7 @@ fn create(designer: Designer, request: Request, assembly: Assembly) -> Response 
 }
 
 fn update(designer: Designer, request: Request, id: Str, assembly: Assembly) -> Response {
-  write_with_receipt(
+  write_keeping_id(
     request,
     designer,
     (state, tx) => {
@@ -64,7 +65,7 @@ fn update(designer: Designer, request: Request, id: Str, assembly: Assembly) -> 
 }
 
 fn delete(designer: Designer, request: Request, id: Str) -> Response {
-  write_as(request, designer, (state, tx) => {
+  write_dropping_long_reply(request, designer, (state, tx) => {
     if state.ledger.ships(tx, id) {
       fail error.conflict("a draft report ships this assembly", code: "in_use")
     }

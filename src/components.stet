@@ -9,7 +9,8 @@ import ./names { Code, ComponentId, Title }
 import ./catalog { Catalog, Entry }
 import ./paging { PageReply, Paging }
 import ./declarations { RevisionReply }
-import ./state { database, write_as }
+import ./state { database }
+import ./writes { write_dropping_long_reply }
 
 pub fn add_routes(edit router: http.Router<Text>) {
   router.read("GET /components", list)
@@ -78,7 +79,7 @@ fn register(
 ) -> Response {
   id = ComponentId { supplier, code }
   is_known = access.is_known_supplier(supplier)
-  write_as(request, caller, (state, tx) => {
+  write_dropping_long_reply(request, caller, (state, tx) => {
     register_reply(edit state.catalog, tx, caller, id, new.name, is_known)
   })
 }

@@ -7,7 +7,8 @@ import ./catalog { Catalog, Revision }
 import ./materials { Material, Materials }
 import ./names { Code, ComponentId }
 import ./paging { PageReply, Paging }
-import ./state { database, write_as }
+import ./state { database }
+import ./writes { write_dropping_long_reply }
 
 pub fn add_routes(edit router: http.Router<Text>) {
   router.write("PUT /components/:supplier/:code/declaration", declare)
@@ -43,7 +44,11 @@ fn declare(
 ) -> Response {
   declared = materials.normalize(new.materials)
   id = ComponentId { supplier, code }
-  write_as(request, caller, (state, tx) => declare_reply(edit state.catalog, tx, id, declared))
+  write_dropping_long_reply(
+    request,
+    caller,
+    (state, tx) => declare_reply(edit state.catalog, tx, id, declared),
+  )
 }
 
 pub fn declare_reply(

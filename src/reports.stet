@@ -13,9 +13,10 @@ import ./bills { Scope }
 import ./designs { Level }
 import ./ledger { Draft, Pins, Report }
 import ./paging { PageReply, Paging }
-import ./state { State, database, write_as, write_with_receipt }
+import ./state { State, database }
 import ./summaries { Summary }
 import ./totals { Bill }
+import ./writes { write_dropping_long_reply, write_keeping_id, write_remaking_long_reply }
 
 pub fn add_routes(edit router: http.Router<Text>) {
   router.read("GET /reports", list)
@@ -90,7 +91,7 @@ fn show(designer: Designer, request: Request, id: Str) -> ReportReply {
 }
 
 fn create(designer: Designer, request: Request, draft: Draft) -> Response {
-  write_with_receipt(
+  write_keeping_id(
     request,
     designer,
     (state, tx) => {
@@ -103,7 +104,7 @@ fn create(designer: Designer, request: Request, draft: Draft) -> Response {
 }
 
 fn update(designer: Designer, request: Request, id: Str, draft: Draft) -> Response {
-  write_with_receipt(
+  write_keeping_id(
     request,
     designer,
     (state, tx) => {
@@ -115,7 +116,7 @@ fn update(designer: Designer, request: Request, id: Str, draft: Draft) -> Respon
 }
 
 fn delete(designer: Designer, request: Request, id: Str) -> Response {
-  write_as(request, designer, (state, _) => {
+  write_dropping_long_reply(request, designer, (state, _) => {
     state.ledger.remove(id)
     http.empty(204)
   })
@@ -259,16 +260,16 @@ fn file_as_it_stands(
 data Checked { fingerprint: Text? }
 Checked is http.Query { null_is_none = false }
 
-// This reply can be far longer than its request. It's made in the change, so that a server with no
-// memory for it files nothing. If it wasn't kept, a repeat gets the report, which never changes.
 fn file(designer: Designer, request: Request, id: Str, query: http.Later<Checked>) -> Response {
   // A fingerprint that can't be read, or is sent twice, is a wrong one too.
   checked = query.read() catch _ { Checked { fingerprint: "" } }
-  write_as(request, designer, (state, tx) => {
-    filed = file_as_it_stands(edit state, tx, designer, id, checked.fingerprint)
-    http.json_of(200, report_reply(id, filed))
-  }) catch error.Error(refusal) {
-    if refusal.cause is not :already_done { fail refusal }
-    http.json_of(200, show(designer, request, id)).as_repeat()
-  }
+  write_remaking_long_reply(
+    request,
+    designer,
+    (state, tx) => {
+      filed = file_as_it_stands(edit state, tx, designer, id, checked.fingerprint)
+      http.json_of(200, report_reply(id, filed))
+    },
+    () => http.json_of(200, show(designer, request, id)),
+  )
 }

@@ -1,10 +1,7 @@
 // The stored data. Each change is checked against the rules, and synced to disk, before its
-// response is sent.
-import json { Json }
-import server/http { Request, Response }
+// response is sent. A route makes its change through writes.stet.
 import server/saved_state { Tx }
 import server/store
-import ./access { Designer }
 import ./catalog { Catalog }
 import ./designs { Designs }
 import ./ledger { Ledger }
@@ -18,43 +15,6 @@ pub type State {
 pub State is store.Tables
 
 pub const database = saved_state.Database<State>.new()
-
-const max_kept_reply_bytes = 2000
-
-// Makes a write, and is the only way for a route that suppliers can call. The store keeps a reply
-// for a day, in case its request is repeated, and no quota counts that. So a long one isn't kept,
-// and its repeat fails with 409 `already_done`.
-pub inline fn write_as(
-  request: Request,
-  caller: any saved_state.Author,
-  change: saved_state.Edit<State, Response>,
-) -> Response {
-  database.write(request, caller, (state, tx) => {
-    reply = change(edit state, edit tx)
-    if (reply.bytes()?.size else 0) > max_kept_reply_bytes { tx.mark_response_secret() }
-    reply
-  })
-}
-
-data Receipt is Json { id: Text }
-
-// Makes a designer's write, whose `change` returns the id of what it saved. The store drops a long
-// reply when it's short of room, so it's given just that id to keep. `reply` runs again for each
-// repeat, so it may use only the id and the request.
-pub inline fn write_with_receipt(
-  request: Request,
-  designer: Designer,
-  change: saved_state.Edit<State, Text>,
-  reply: fn(Str) -> Response,
-) -> Response {
-  kept = database.write(request, designer, (state, tx) => {
-    http.json_of(200, Receipt { id: change(edit state, edit tx) })
-  })
-
-  body = kept.bytes()?.utf8() else panic("a kept reply is text")
-  receipt = json.try_decode<Receipt>(body) else panic("a kept reply has an id")
-  if kept.is_repeat { reply(receipt.id).as_repeat() } else { reply(receipt.id) }
-}
 
 pub spec fn State.makes_sense(self) -> Bool {
   @designs.make_sense(@catalog) and @ledger.makes_sense(@designs, @catalog)

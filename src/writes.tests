@@ -1,4 +1,3 @@
-// Writes that are repeated with an Idempotency-Key.
 import tasks
 import server/scenarios { start }
 import ./goods { Pouch, set_up, set_up_pouch }
@@ -91,4 +90,9 @@ test "a refused filing leaves its key free, and an accepted one's reply outlasts
     expect repeat.text_at("shipments.0.name") == "Pouch"
     expect refusal(retrying.post("{report}/file", "")) == "409 key_reused"
   })
+}
+
+test "a whole reply that an older build kept still gives its id" {
+  whole = `{"id":"outer","name":"A case","level":"case","assemblies":[{"id":"inner","quantity":4}]}`
+  expect id_in(http.json(201, whole)) == "outer"
 }
