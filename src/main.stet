@@ -9,12 +9,12 @@ import server/saved_state
 import server/saved_state_disk
 import ./access
 import ./assemblies
+import ./assembly_totals
 import ./components
 import ./declarations
 import ./material_names
 import ./privacy
 import ./reports
-import ./summaries
 import ./state { database }
 
 fn add_routes(edit router: http.Router<Text>) {
@@ -27,7 +27,7 @@ fn add_routes(edit router: http.Router<Text>) {
   declarations.add_routes(edit router)
   material_names.add_routes(edit router)
   assemblies.add_routes(edit router)
-  summaries.add_routes(edit router)
+  assembly_totals.add_routes(edit router)
   reports.add_routes(edit router)
   router.health("/healthz", () => true)
 }

@@ -1,28 +1,20 @@
-// A bill's totals as they're shown, and the route for an assembly's.
+// A bill's totals as they're shown and as a filed report keeps them, and how they're made.
 part proofs/missing
 
-import error
 import format { Flat }
 import json { Json }
-import server/http { Request, Response }
-import server/verbs { Verbs }
-import ./access { Designer }
+import server/http
 import ./bills { Scope }
 import ./designs { Level }
 import ./figures { Figures, figures_of }
 import ./catalog { Entry }
 import ./meaning { in_all }
-import ./names { Code }
-import ./state { State, database }
+import ./state { State }
 import ./totals { Bill, Tally, Totals }
 
 // This is enough for a design that uses a supplier's whole quota, with no two materials alike. Its
 // reply is over 100 MB, and copying that out of the read counts against `cpu`.
 pub const limits = http.Options { memory: 1 << 30, cpu: 1s }
-
-pub fn add_routes(edit router: http.Router<Text>) {
-  router.with(limits, group => group.read("GET /assemblies/:id/totals", show))
-}
 
 pub data MaterialFigures { material: Text, figures: Flat<Figures> }
 pub data Breakdown { overall: Flat<Figures>, materials: List<MaterialFigures> }
@@ -47,8 +39,6 @@ pub data Summary {
 }
 
 pub Summary is Json { writes_null = true }
-
-data TotalsReply is Json { id: Text, name: Text, level: Level, summary: Flat<Summary> }
 
 // Whether these are the exact figures of one material at a level or, with none, of all.
 spec fn are_figures_of(figures: Flat<Figures>, bill: Bill, level: Level?, material: Text?) -> Bool {
@@ -222,42 +212,4 @@ pub fn summary_of(bill: Bill, by_level: Bool) -> Summary {
   } else {
     Summary { complete: false, total: none, declared_so_far: total, missing, components }
   }
-}
-
-fn reply_for(state: State, designer: Designer, id: Code) -> TotalsReply {
-  claim fails == (state.designs.row(id) is none)
-  claim if succeeds {
-    any bill: Bill {
-      bills.is_bill_for(bill, state, Scope.of_one(id)) and result.summary.value.is_of(bill, false)
-    }
-  }
-
-  // These two are in terms of the stored rows alone. Every undeclared component is listed as
-  // missing, and no other is. There's a total just when none is missing.
-  claim if succeeds {
-    every supplier: Text {
-      every code: Text {
-        (any use in result.summary.value.missing { use.supplier == supplier and use.code == code })
-          == (state.designs.uses_component(id, supplier, code)
-            and not state.catalog.is_declared(supplier, code))
-      }
-    }
-  }
-
-  claim if succeeds {
-    (result.summary.value.total is not none) == result.summary.value.missing.is_empty()
-  }
-
-  assembly = error.found(state.designs.find(designer, id))
-  scope = Scope.of_one(id)
-  bill = bills.bill_of(state, designer, scope)
-  summary = summary_of(bill, by_level: false)
-  proof missing_are_the_undeclared(summary, bill, false, state, scope)
-  TotalsReply { id, name: assembly.name, level: assembly.level, summary: Flat(summary) }
-}
-
-// One read sees the data at one moment, so a total never mixes a design with part of a later edit.
-// The JSON is written inside it too, since only there may work go past a request's CPU limit.
-fn show(designer: Designer, request: Request, id: Code) -> Response {
-  database.read(request, state => http.json_of(200, reply_for(state, designer, id)))
 }
