@@ -12,8 +12,10 @@ import ./assemblies
 import ./assembly_totals
 import ./components
 import ./declarations
+import ./filing
 import ./material_names
 import ./privacy
+import ./report_totals
 import ./reports
 import ./state { database }
 
@@ -29,6 +31,8 @@ fn add_routes(edit router: http.Router<Text>) {
   assemblies.add_routes(edit router)
   assembly_totals.add_routes(edit router)
   reports.add_routes(edit router)
+  report_totals.add_routes(edit router)
+  filing.add_routes(edit router)
   router.health("/healthz", () => true)
 }
 
