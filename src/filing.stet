@@ -65,15 +65,18 @@ fn file_as_it_stands(
       and result.contents.has_labels(filing.labels, (old state).designs)
   }
 
+  // These are all of a filing's refusals, in order. The first is a 404 or `already_filed`.
   draft = state.ledger.find_draft(designer, id)
   summary = totals_today(state, designer, draft)
+  if not summary.complete {
+    fail error.conflict("some of its components have no declaration", code: "incomplete")
+  }
 
-  // An incomplete draft is refused as that, whatever its fingerprint.
-  if summary.complete and checked is some(sent) and sent != fingerprint_of(id, draft, summary) {
+  if checked is some(sent) and sent != fingerprint_of(id, draft, summary) {
     fail error.conflict("the draft or its totals have changed", code: "changed")
   }
 
-  state.ledger.file(tx, designer, state.designs, id, Frozen.of(summary))
+  state.ledger.file(tx, designer, state.designs, id, draft, Frozen.of(summary))
 }
 
 // An empty fingerprint is a wrong one, and not a missing one.

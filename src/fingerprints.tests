@@ -1,4 +1,3 @@
-// When a draft's fingerprint changes, and what a filing does with one.
 import server/scenarios { start }
 import ./goods { Pouch, set_up_pouch }
 import ./helpers {
@@ -87,4 +86,24 @@ test "a pin keeps a fingerprint through a revision, but not through a renaming" 
     expect totals.text_at("components.0.name") == "Thin film"
     expect fingerprint_now(report) != pinned
   })
+}
+
+// A designer may check a draft before an upgrade and file it afterward.
+test "a fingerprint is the one that an earlier build gave" {
+  drafted = `{"name":"A year","first_day":"2026-01-01","last_day":"2026-12-31",`
+    + `"shipments":[{"id":"0664774f3cf240b5e7ed2d73db305666","quantity":1}],`
+    + `"pins":[{"supplier":"acme","code":"film","revision":1}]}`
+  figures = `"grams":"10","recycled_grams":"0","recycled_percent":"0.00"`
+  film = "{figures},\"materials\":[\{\"material\":\"ldpe\",{figures}}]"
+  empty = `"grams":"0","recycled_grams":"0","recycled_percent":null,"materials":[]`
+  levels = [("pack", film), ("case", empty), ("pallet", empty)].map(
+    ((level, rest)) => "\{\"level\":\"{level}\",{rest}}"
+  )
+  totals = "\{\"complete\":true,\"total\":\{{film},\"levels\":[{levels.join(",")}]},"
+    + `"declared_so_far":null,"missing":[],"components":[`
+    + `{"supplier":"acme","code":"film","name":"A part","count":"1","revision":1}]}`
+
+  id = "0664774f3cf62892bc3a896c8e6b1bb6"
+  expect fingerprint_of(id, json.decode<Draft>(drafted), json.decode<Summary>(totals))
+    == "0a00bab4d623c68ec58d9a56786ae2c4e6eb2e4518853c83f9797399d8b1c5ae"
 }

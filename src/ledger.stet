@@ -20,7 +20,7 @@ pub type Shipments = List<AssemblyLine> where 1 <= it.size <= 2000, "must have 1
 
 pub type Pins = List<Pin> where it.size <= 2000, "must have at most 2,000 lines"
 
-// What a designer writes. The days are only labels.
+// What a designer writes. Its days say which period it's for, and affect no figure.
 pub data Draft {
   name: Title,
   first_day: Date,
@@ -31,11 +31,11 @@ pub data Draft {
 
 pub Draft is Json
 
-// What a shipment's assembly was when its report was filed.
-pub data Label { name: Title, level: Level }
+// The name and level that a shipment's assembly had when its report was filed.
+pub data ShipmentLabel { name: Title, level: Level }
 
 // `labels` has one for each shipment, in order. It's empty if the build that filed it kept none.
-pub data Filing { at: Moment, by: Text, labels: List<Label> = [] }
+pub data Filing { at: Moment, by: Text, labels: List<ShipmentLabel> = [] }
 
 // `filing` is none while it's a draft.
 pub data Report { contents: Draft, filing: Filing? = none }
@@ -189,7 +189,7 @@ pub fn Ledger.remove(edit self, id: Str) {
   @reports.remove(id)
 }
 
-pub spec fn Draft.has_labels(self, labels: [Label], designs: Designs) -> Bool {
+pub spec fn Draft.has_labels(self, labels: [ShipmentLabel], designs: Designs) -> Bool {
   labels.size == @shipments.size and every at, line in @shipments {
     designs.row(line.id) is some(assembly)
       and labels[at].name == assembly.name
@@ -197,40 +197,35 @@ pub spec fn Draft.has_labels(self, labels: [Label], designs: Designs) -> Bool {
   }
 }
 
-fn Draft.labels(self, designer: Designer, designs: Designs) -> List<Label> {
+fn Draft.labels(self, designer: Designer, designs: Designs) -> List<ShipmentLabel> {
   claim @has_labels(result, designs)
 
   @shipments.map(line => {
     assembly = designs.find(designer, line.id) else panic("all that a draft ships exists")
-    Label { name: assembly.name, level: assembly.level }
+    ShipmentLabel { name: assembly.name, level: assembly.level }
   })
 }
 
+// This refuses nothing, since each caller has to prove that it may file the draft.
 pub fn Ledger.file(
   edit self,
   tx: Tx,
   designer: Designer,
   designs: Designs,
   id: Str,
+  take contents: Draft,
   totals: Frozen<Summary>,
 ) -> Report {
-  claim succeeds == ((old self).is_draft(id) and totals.complete)
-  claim if succeeds {
-    @row(id) == result
-      and result.contents == (old self).row(id)?.contents
-      and result.filing is some(filing)
-      and filing.at == tx.now
-      and filing.by == tx.user_id
-      and result.contents.has_labels(filing.labels, designs)
-      and @totals_row(id) == totals
-      and @reports.differs_only_at(old @reports, id)
-      and @totals.differs_only_at(old @totals, id)
-  }
-
-  contents = @draft(id)
-  if not totals.complete {
-    fail error.conflict("some of its components have no declaration", code: "incomplete")
-  }
+  proved require @is_draft(id), @row(id)?.contents == contents, totals.complete
+  claim @row(id) == result
+    and result.contents == (old self).row(id)?.contents
+    and result.filing is some(filing)
+    and filing.at == tx.now
+    and filing.by == tx.user_id
+    and result.contents.has_labels(filing.labels, designs)
+    and @totals_row(id) == totals
+    and @reports.differs_only_at(old @reports, id)
+    and @totals.differs_only_at(old @totals, id)
 
   labels = contents.labels(designer, designs)
   report = Report { contents, filing: Filing { at: tx.now, by: tx.user_id, labels } }

@@ -32,7 +32,7 @@ pub fn heading_of(id: Str, report: Report) -> Heading {
   }
 }
 
-// A shipment that has no label is sent without `name` and `level`.
+// It has a `name` and a `level` only if they were kept when its report was filed.
 pub data ShipmentReply { id: Text, quantity: Int, name: Text?, level: Level? }
 
 pub data ReportReply is Json { heading: Flat<Heading>, shipments: List<ShipmentReply>, pins: Pins }

@@ -69,16 +69,15 @@ fn totals_of_report(state: State, designer: Designer, id: Str) -> ReportTotals {
   }
 
   report = error.found(state.ledger.find(designer, id))
-  summary = if report.filing is none {
-    totals_today(state, designer, report.contents)
-  } else {
+  heading = Flat(heading_of(id, report))
+  if report.filing is not none {
     filed = state.ledger.filed_totals(designer, id) else panic("a filed report has its totals")
-    copy filed.value
+    return ReportTotals { heading, fingerprint: none, summary: Flat(copy filed.value) }
   }
 
-  is_draft = report.filing is none
-  fingerprint = if is_draft { some(fingerprint_of(id, report.contents, summary)) } else { none }
-  ReportTotals { heading: Flat(heading_of(id, report)), fingerprint, summary: Flat(summary) }
+  summary = totals_today(state, designer, report.contents)
+  fingerprint = fingerprint_of(id, report.contents, summary)
+  ReportTotals { heading, fingerprint, summary: Flat(summary) }
 }
 
 fn show(designer: Designer, request: Request, id: Str) -> Response {
