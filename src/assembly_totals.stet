@@ -31,7 +31,9 @@ fn totals_of_assembly(state: State, designer: Designer, id: Code) -> AssemblyTot
   claim if succeeds {
     every supplier: Text {
       every code: Text {
-        (any use in result.summary.value.missing { use.supplier == supplier and use.code == code })
+        (any counted in result.summary.value.missing {
+          counted.supplier == supplier and counted.code == code
+        })
           == (state.designs.uses_component(id, supplier, code)
             and not state.catalog.is_declared(supplier, code))
       }

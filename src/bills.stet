@@ -1,4 +1,4 @@
-// Gathers all that's inside some assemblies, with each component's current or pinned declaration.
+// Gathers all that's inside some assemblies, with each component's latest or pinned declaration.
 part proofs/gathering
 
 import ./access { Designer }
@@ -51,7 +51,7 @@ pub spec fn Scope.uses_component(self, state: State, supplier: Str, code: Str) -
 // Whether all that it names exists.
 pub spec fn Scope.is_in(self, state: State) -> Bool {
   (every line in @lines { state.designs.row(line.id) is not none }) and every key: (Text, Text) {
-    if @pins.get(key) is some(number) { state.catalog.is_revision(key.0, key.1, number) }
+    if @pins.get(key) is some(number) { state.catalog.revision_exists(key.0, key.1, number) }
   }
 }
 

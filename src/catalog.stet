@@ -29,8 +29,9 @@ pub fn Catalog.new() -> Catalog { Catalog {} }
 // A component's declarations are numbered from 1.
 pub data Revision { number: Int, declaration: Declaration }
 
-// `current` is none until the component is declared. In a report, it may be a pinned revision.
-pub data Entry { supplier: Text, code: Text, name: Text, current: Revision? }
+// A component with one of its revisions, which is the latest unless a report pins another. It's
+// none until the component is declared.
+pub data Entry { supplier: Text, code: Text, name: Text, revision: Revision? }
 
 // Whether this caller is a supplier other than the one named. The claims use this and not
 // access.stet's tests, or a mistake there would change the rule along with the code.
@@ -38,16 +39,17 @@ spec fn is_competitor(id: Str, role: Int, supplier: Str) -> Bool {
   role == access.supplier_role and id != supplier
 }
 
-pub spec fn Catalog.has_revision(self, supplier: Str, code: Str, revision: Revision) -> Bool {
+// Whether the component has a revision with this number, and with just this declaration.
+pub spec fn Catalog.has_as_stored(self, supplier: Str, code: Str, revision: Revision) -> Bool {
   @declarations.row((supplier, code, revision.number)) == revision.declaration
 }
 
 // Whether this is the component's stored revision with the highest number, or with none, whether it
 // has no revision at all.
-pub spec fn Catalog.is_latest(self, supplier: Str, code: Str, current: Revision?) -> Bool {
-  (if current is some(revision) { @has_revision(supplier, code, revision) }) and every number: Int {
+pub spec fn Catalog.is_latest(self, supplier: Str, code: Str, latest: Revision?) -> Bool {
+  (if latest is some(revision) { @has_as_stored(supplier, code, revision) }) and every number: Int {
     if @declarations.row((supplier, code, number)) is not none {
-      current is some(revision) and number <= revision.number
+      latest is some(revision) and number <= revision.number
     }
   }
 }
@@ -55,16 +57,16 @@ pub spec fn Catalog.is_latest(self, supplier: Str, code: Str, current: Revision?
 // Whether the entry is a registered component, with its name and its latest declaration.
 pub spec fn Catalog.has_entry(self, entry: Entry) -> Bool {
   @components.row((entry.supplier, entry.code))?.name == entry.name
-    and @is_latest(entry.supplier, entry.code, entry.current)
+    and @is_latest(entry.supplier, entry.code, entry.revision)
 }
 
 // The same, but with the pinned revision if there is one.
 pub spec fn Catalog.has_entry_at(self, entry: Entry, pin: Int?) -> Bool {
   number = pin else return @has_entry(entry)
   @components.row((entry.supplier, entry.code))?.name == entry.name
-    and entry.current is some(revision)
+    and entry.revision is some(revision)
     and revision.number == number
-    and @has_revision(entry.supplier, entry.code, revision)
+    and @has_as_stored(entry.supplier, entry.code, revision)
 }
 
 pub spec fn Catalog.is_registered(self, supplier: Str, code: Str) -> Bool {
@@ -75,11 +77,11 @@ pub spec fn Catalog.is_declared(self, supplier: Str, code: Str) -> Bool {
   any number: Int { @declarations.row((supplier, code, number)) is not none }
 }
 
-pub spec fn Catalog.is_revision(self, supplier: Str, code: Str, number: Int) -> Bool {
+pub spec fn Catalog.revision_exists(self, supplier: Str, code: Str, number: Int) -> Bool {
   @declarations.row((supplier, code, number)) is not none
 }
 
-fn Catalog.current(self, supplier: Str, code: Str) -> Revision? {
+fn Catalog.latest(self, supplier: Str, code: Str) -> Revision? {
   claim @is_latest(supplier, code, result)
 
   for row in @declarations.all().under((supplier, code)).reversed() {
@@ -107,7 +109,7 @@ pub fn Catalog.find(self, caller: SignedIn<Text>, id: ComponentId) -> Entry? {
 pub fn Catalog.find_for_designer(self, _: access.Designer, id: ComponentId, pin: Int?) -> Entry? {
   claim (result is not none)
     == (@is_registered(id.supplier, id.code)
-      and if pin is some(number) { @is_revision(id.supplier, id.code, number) })
+      and if pin is some(number) { @revision_exists(id.supplier, id.code, number) })
   claim if result is some(entry) {
     entry.supplier == id.supplier and entry.code == id.code and @has_entry_at(entry, pin)
   }
@@ -115,13 +117,13 @@ pub fn Catalog.find_for_designer(self, _: access.Designer, id: ComponentId, pin:
   number = pin else return @entry(id)
   declaration = try @declarations.get((id.supplier, id.code, number))
   latest = try @entry(id)
-  Entry { ..latest, current: Revision { number, declaration } }
+  Entry { ..latest, revision: Revision { number, declaration } }
 }
 
 fn Catalog.entry(self, id: ComponentId) -> Entry? {
   ComponentId { supplier, code } = id
   component = try @components.get(id.key())
-  Entry { supplier, code, name: component.name, current: @current(supplier, code) }
+  Entry { supplier, code, name: component.name, revision: @latest(supplier, code) }
 }
 
 // Whether a component is registered, for a change that's being made.
@@ -141,7 +143,7 @@ pub fn Catalog.list(self, caller: SignedIn<Text>, paging: Paging) -> store.Page<
 
   page = @page_of_components(caller, paging)
   items = page.items.map((((supplier, code), component)) => {
-    Entry { supplier, code, name: component.name, current: @current(supplier, code) }
+    Entry { supplier, code, name: component.name, revision: @latest(supplier, code) }
   })
 
   store.Page { items, next: page.next }
@@ -190,7 +192,7 @@ spec fn listings_of(supplier: Text, materials: [Material]) -> [Listing] {
 // Every line of these components' latest declarations.
 pub spec fn listings_in(entries: [Entry]) -> [Listing] {
   entries.flat_map(entry => {
-    if entry.current is some(it) {
+    if entry.revision is some(it) {
       listings_of(entry.supplier, it.declaration.materials)
     } else {
       []
@@ -230,10 +232,15 @@ pub fn Catalog.materials_in_use(
       (entry.supplier, entry.code) == keys[i] and @has_entry(entry)
     }
 
-    current = @current(supplier, code)
+    current = @latest(supplier, code)
     spec before = census.counted
     spec entries += [
-      Entry { supplier, code, name: @components.row((supplier, code))?.name else "", current },
+      Entry {
+        supplier,
+        code,
+        name: @components.row((supplier, code))?.name else "",
+        revision: current,
+      },
     ]
     latest = current else continue
     for at, each in latest.declaration.materials {
@@ -261,7 +268,7 @@ pub fn Catalog.revisions(
 ) -> store.Page<Revision> {
   claim if is_competitor(caller.id, caller.role, id.supplier) { fails }
   claim if succeeds {
-    every revision in result.items { @has_revision(id.supplier, id.code, revision) }
+    every revision in result.items { @has_as_stored(id.supplier, id.code, revision) }
   }
 
   _ = error.found(@find(caller, id))
@@ -301,7 +308,7 @@ pub fn Catalog.register(edit self, tx: Tx, id: ComponentId, name: Title) -> Bool
   is_new
 }
 
-// Returns the revision that's now current, which is a new one unless it would say the same.
+// Returns the revision that's now the latest, which is a new one unless it would say the same.
 pub fn Catalog.declare(edit self, tx: Tx, id: ComponentId, materials: Materials) -> Revision {
   claim if is_competitor(tx.user_id, tx.role, id.supplier) { fails }
   claim if succeeds {
@@ -321,10 +328,10 @@ pub fn Catalog.declare(edit self, tx: Tx, id: ComponentId, materials: Materials)
   if tx.role == access.designer_role { fail error.forbidden("only its supplier can declare it") }
   if not @has(tx, id) { fail error.not_found() }
 
-  current = @current(id.supplier, id.code)
-  if current is some(same) and same.declaration.materials == materials { return same }
+  latest = @latest(id.supplier, id.code)
+  if latest is some(same) and same.declaration.materials == materials { return same }
 
-  number = (current?.number else 0) + 1
+  number = (latest?.number else 0) + 1
   declaration = Declaration { declared_at: tx.now, materials }
   @declarations.insert((id.supplier, id.code, number), declaration)
   Revision { number, declaration }

@@ -27,15 +27,15 @@ spec fn ComponentReply.is_from(self, catalog: Catalog) -> Bool {
     catalog.has_entry(entry)
       and (@supplier, @code, @name) == (entry.supplier, entry.code, entry.name)
       and match @declaration {
-        some(shown) => entry.current is some(revision) and shown.shows(revision)
-        none => entry.current is none
+        some(shown) => entry.revision is some(revision) and shown.shows(revision)
+        none => entry.revision is none
       }
   }
 }
 
 fn component_reply(entry: Entry) -> ComponentReply {
-  Entry { supplier, code, name, current } = entry
-  declaration = current.map(revision => declarations.revision_reply(revision))
+  Entry { supplier, code, name, revision } = entry
+  declaration = revision.map(latest => declarations.revision_reply(latest))
   ComponentReply { supplier, code, name, declaration }
 }
 

@@ -88,7 +88,7 @@ pub fn revisions_reply(
   claim before http.json_of<PageReply<RevisionReply>>(_, sent) {
     every shown in sent.items {
       any revision: Revision {
-        shown.shows(revision) and catalog.has_revision(id.supplier, id.code, revision)
+        shown.shows(revision) and catalog.has_as_stored(id.supplier, id.code, revision)
       }
     }
   }

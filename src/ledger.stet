@@ -73,7 +73,9 @@ pub spec fn Ledger.totals_row(self, id: Str) -> Frozen<Summary>? { @totals.row(i
 // Whether all that it ships and pins exists, and no component is pinned twice.
 pub spec fn Draft.makes_sense(self, designs: Designs, catalog: Catalog) -> Bool {
   (every line in @shipments { designs.row(line.id) is not none })
-    and every pin in @pins { catalog.is_revision(pin.supplier, pin.code, pin.revision) }
+    and every pin in @pins {
+      catalog.revision_exists(pin.supplier, pin.code, pin.revision)
+    }
     and @pins.all_distinct(pin => (pin.supplier, pin.code))
 }
 

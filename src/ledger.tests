@@ -70,8 +70,15 @@ test "what was filed is never changed or removed" {
   expect not is_allowed(it => it.ledger.reports.remove("filed"))
   expect not is_allowed(it => it.ledger.totals.remove("filed"))
 
-  use = summaries.Use { supplier: "acme", code: "bottle", name: "A", count: "1", revision: 1 }
-  other = Frozen.of(Summary { ..summary(true).value, components: [use] })
+  counted = summaries.ComponentCount {
+    supplier: "acme",
+    code: "bottle",
+    name: "A",
+    count: "1",
+    revision: 1,
+  }
+
+  other = Frozen.of(Summary { ..summary(true).value, components: [counted] })
   expect not is_allowed(it => it.ledger.totals.put("filed", other))
 }
 

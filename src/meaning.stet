@@ -40,7 +40,7 @@ pub spec fn in_component(entry: Entry, measure: Measure) -> Int {
     return if entry.supplier == supplier and entry.code == code { 1 } else { 0 }
   }
 
-  match entry.current {
+  match entry.revision {
     some(revision) => revision.declaration.materials.sum(material => in_material(material, measure))
     none => if measure is :undeclared_pieces { 1 } else { 0 }
   }
@@ -110,7 +110,7 @@ pub spec fn is_fully_declared(parts: [Part], at: Int) -> Bool {
 
   if not (0 <= at < parts.size) { return true }
   match parts[at] {
-    :component(entry) => entry.current is not none
+    :component(entry) => entry.revision is not none
     :assembly(_, _, lines) => every line in lines {
       line.part >= at or is_fully_declared(parts, line.part)
     }
@@ -148,7 +148,7 @@ pub proof fn gaps_in_lines_are_counted(bill: Bill, at: Int, lines: [Line]) {
 
 pub proof fn gap_is_a_component(parts: [Part], at: Int) {
   require every part in parts {
-    if part is :component(entry) { entry.current is not none }
+    if part is :component(entry) { entry.revision is not none }
   }
 
   claim every i in 0..=at { is_fully_declared(parts, i) }

@@ -37,7 +37,7 @@ pub fn totals_today(state: State, designer: Designer, draft: Draft) -> Summary {
   claim result.complete == result.missing.is_empty()
   claim every supplier: Text {
     every code: Text {
-      (any use in result.missing { use.supplier == supplier and use.code == code })
+      (any counted in result.missing { counted.supplier == supplier and counted.code == code })
         == ((any line in draft.shipments { state.designs.uses_component(line.id, supplier, code) })
           and not state.catalog.is_declared(supplier, code))
     }

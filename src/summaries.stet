@@ -23,9 +23,10 @@ pub data LevelBreakdown { level: Level, breakdown: Flat<Breakdown> }
 // Only a report has `levels`.
 pub data Total is Json { breakdown: Flat<Breakdown>, levels: List<LevelBreakdown>? }
 
-// `revision` is the declaration that was used, and is none if there isn't one yet.
-pub data Use { supplier: Text, code: Text, name: Text, count: Text, revision: Int? }
-pub Use is Json { writes_null = true }
+// How many pieces of a component there are. `revision` is the declaration that was used, and is
+// none if there isn't one yet.
+pub data ComponentCount { supplier: Text, code: Text, name: Text, count: Text, revision: Int? }
+pub ComponentCount is Json { writes_null = true }
 
 // An incomplete summary has no `total`, so a client that ignores `complete` still can't take part
 // of the weight for all of it. A filed report's is stored, so these types are saved as well as
@@ -34,8 +35,8 @@ pub data Summary {
   complete: Bool,
   total: Total?,
   declared_so_far: Total?,
-  missing: List<Use>,
-  components: List<Use>,
+  missing: List<ComponentCount>,
+  components: List<ComponentCount>,
 }
 
 pub Summary is Json { writes_null = true }
@@ -72,25 +73,25 @@ spec fn Total.is_of(self, bill: Bill, by_level: Bool) -> Bool {
     and if @levels is some(levels) { are_levels_of(levels, bill) }
 }
 
-spec fn Use.is_of(self, entry: Entry, bill: Bill) -> Bool {
+spec fn ComponentCount.is_of(self, entry: Entry, bill: Bill) -> Bool {
   @supplier == entry.supplier
     and @code == entry.code
     and @name == entry.name
-    and @revision == entry.current?.number
+    and @revision == entry.revision?.number
     and @count == signed_decimal(in_all(bill, none, :pieces_of(entry.supplier, entry.code)))
 }
 
 // Whether the list has each of the components once, and nothing else.
-spec fn are_uses_of(uses: [Use], bill: Bill) -> Bool {
-  (every use in uses {
-    any part in bill.parts { part is :component(entry) and use.is_of(entry, bill) }
+spec fn are_counts_of(counts: [ComponentCount], bill: Bill) -> Bool {
+  (every counted in counts {
+    any part in bill.parts { part is :component(entry) and counted.is_of(entry, bill) }
   })
     and (every part in bill.parts {
       if part is :component(entry) {
-        any use in uses { use.is_of(entry, bill) }
+        any counted in counts { counted.is_of(entry, bill) }
       }
     })
-    and uses.all_distinct(use => (use.supplier, use.code))
+    and counts.all_distinct(counted => (counted.supplier, counted.code))
 }
 
 // There's a total just when everything inside has been declared. Otherwise the figures are there
@@ -101,8 +102,8 @@ pub spec fn Summary.is_of(self, bill: Bill, by_level: Bool) -> Bool {
     and shown is some(total)
     and total.is_of(bill, by_level)
     and absent is none
-    and are_uses_of(@components, bill)
-    and @missing == @components.filter(use => use.revision is none)
+    and are_counts_of(@components, bill)
+    and @missing == @components.filter(counted => counted.revision is none)
 }
 
 fn breakdown_of(bill: Bill, level: Level?, tally: Tally) -> Breakdown {
@@ -148,7 +149,7 @@ fn material_figures(tally: Tally) -> List<MaterialFigures> {
   materials
 }
 
-fn uses_in(bill: Bill, totals: Totals) -> List<Use> {
+fn component_counts(bill: Bill, totals: Totals) -> List<ComponentCount> {
   proved require meaning.has_each_component_once(bill.parts), totals.counts.size == bill.parts.size
   proved require every at, part in bill.parts {
     if part is :component(entry) {
@@ -156,36 +157,36 @@ fn uses_in(bill: Bill, totals: Totals) -> List<Use> {
     }
   }
 
-  claim are_uses_of(result, bill)
+  claim are_counts_of(result, bill)
 
-  var uses = List<Use>()
+  var counts = List<ComponentCount>()
   for at, part in bill.parts {
-    invariant every use in uses {
+    invariant every counted in counts {
       any i in 0..at {
-        bill.parts[i] is :component(entry) and use.is_of(entry, bill)
+        bill.parts[i] is :component(entry) and counted.is_of(entry, bill)
       }
     }
 
     invariant every i in 0..at {
       if bill.parts[i] is :component(entry) {
-        any use in uses { use.is_of(entry, bill) }
+        any counted in counts { counted.is_of(entry, bill) }
       }
     }
 
-    invariant uses.all_distinct(use => (use.supplier, use.code))
+    invariant counts.all_distinct(counted => (counted.supplier, counted.code))
 
     :component(entry) = part else continue
-    uses.push(Use {
+    counts.push(ComponentCount {
       supplier: entry.supplier,
       code: entry.code,
       name: entry.name,
       count: totals.counts[at].decimal(),
-      revision: entry.current?.number,
+      revision: entry.revision?.number,
     })
   }
 
-  uses.sort_by(each => (each.supplier[..], each.code[..]))
-  uses
+  counts.sort_by(each => (each.supplier[..], each.code[..]))
+  counts
 }
 
 fn levels_of(bill: Bill) -> List<LevelBreakdown> {
@@ -203,7 +204,7 @@ pub fn summary_of(bill: Bill, by_level: Bool) -> Summary {
 
   proof meaning.gaps_in_lines_are_counted(bill, bill.parts.size, bill.top)
   sums = totals.add_up(bill)
-  components = uses_in(bill, sums)
+  components = component_counts(bill, sums)
   missing = components.filter(each => each.revision is none)
   levels = if by_level { some(levels_of(bill)) } else { none }
   total = Total { breakdown: Flat(breakdown_of(bill, none, sums.tally)), levels }

@@ -82,7 +82,7 @@ fn Tally.add_component(edit self, entry: Entry, count: Integer) {
         == (old self).amount(measure) + count.value() * in_component(entry, measure)
   }
 
-  if entry.current is some(revision) {
+  if entry.revision is some(revision) {
     for material in revision.declaration.materials { @add_material(material, count) }
   } else {
     @undeclared = @undeclared.add(count)

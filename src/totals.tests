@@ -1,8 +1,8 @@
 import ./catalog { Declaration, Revision }
 import ./materials { Grams, Percent }
 
-fn component(current: Revision?) -> Part {
-  :component(Entry { supplier: "acme", code: "part", name: "A part", current })
+fn component(revision: Revision?) -> Part {
+  :component(Entry { supplier: "acme", code: "part", name: "A part", revision })
 }
 
 fn declared(material: Str, grams: Grams, recycled_percent: Percent) -> Part {

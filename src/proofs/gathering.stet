@@ -96,7 +96,7 @@ pub proof fn has_every_component(bill: Bill, state: State, scope: Scope, supplie
 pub proof fn has_no_stray_gap(bill: Bill, state: State, scope: Scope) {
   require is_bill_for(bill, state, scope), meaning.is_complete(bill)
   claim every part in bill.parts {
-    if part is :component(entry) { entry.current is not none }
+    if part is :component(entry) { entry.revision is not none }
   }
 
   parts = bill.parts
@@ -104,7 +104,7 @@ pub proof fn has_no_stray_gap(bill: Bill, state: State, scope: Scope) {
     every part in parts {
       if part is :component(entry)
           and state.designs.uses_component(line.id, entry.supplier, entry.code) {
-        entry.current is not none
+        entry.revision is not none
       }
     }
   } by {

@@ -9,16 +9,16 @@ pub proof fn missing_are_the_undeclared(
   scope: Scope,
 ) {
   require bills.is_bill_for(bill, state, scope), summary.is_of(bill, by_level)
-  claim every use in summary.missing {
-    scope.uses_component(state, use.supplier, use.code)
-      and not state.catalog.is_declared(use.supplier, use.code)
+  claim every counted in summary.missing {
+    scope.uses_component(state, counted.supplier, counted.code)
+      and not state.catalog.is_declared(counted.supplier, counted.code)
   }
 
   claim every supplier: Text {
     every code: Text {
       if scope.uses_component(state, supplier, code)
           and not state.catalog.is_declared(supplier, code) {
-        any use in summary.missing { use.supplier == supplier and use.code == code }
+        any counted in summary.missing { counted.supplier == supplier and counted.code == code }
       }
     }
   } by {
