@@ -5,10 +5,9 @@ import server/http { SignedIn }
 import server/saved_state { Tx }
 import server/store
 import ./access
-import ./materials { Material, Materials }
+import ./materials { Materials }
 import ./names { ComponentId, Title }
 import ./paging { Paging }
-import ./usage { Census, Listing, Usage }
 
 const max_components_per_supplier = 10_000
 const max_revisions_per_supplier = 100_000
@@ -71,6 +70,10 @@ pub spec fn Catalog.has_entry_at(self, entry: Entry, pin: Int?) -> Bool {
 
 pub spec fn Catalog.is_registered(self, supplier: Str, code: Str) -> Bool {
   @components.row((supplier, code)) is not none
+}
+
+pub spec fn Catalog.name_of(self, supplier: Str, code: Str) -> Text {
+  @components.row((supplier, code))?.name else ""
 }
 
 pub spec fn Catalog.is_declared(self, supplier: Str, code: Str) -> Bool {
@@ -174,89 +177,26 @@ fn Catalog.components_for(self, caller: SignedIn<Text>) -> store.Iter<(Text, Tex
   if is_designer { @components.all() } else { @components.all().under(caller.id) }
 }
 
-// Whether these are just the components that the caller may see, in order and each once.
-pub spec fn Catalog.are_entries_for(self, caller: SignedIn<Text>, entries: [Entry]) -> Bool {
-  (every entry in entries { @has_entry(entry) })
-    and entries.strictly_sorted((a, b) => (a.supplier, a.code) < (b.supplier, b.code))
-    and every key: (Text, Text) {
-      (any entry in entries { (entry.supplier, entry.code) == key })
-        == (@is_registered(key.0, key.1)
-          and (caller.role == access.designer_role or key.0 == caller.id))
-    }
-}
-
-spec fn listings_of(supplier: Text, materials: [Material]) -> [Listing] {
-  materials.map(each => Listing { material: each.material, supplier })
-}
-
-// Every line of these components' latest declarations.
-pub spec fn listings_in(entries: [Entry]) -> [Listing] {
-  entries.flat_map(entry => {
-    if entry.revision is some(it) {
-      listings_of(entry.supplier, it.declaration.materials)
-    } else {
-      []
-    }
-  })
-}
-
-pub spec fn Catalog.are_first_in_use(
-  self,
-  caller: SignedIn<Text>,
-  found: [Usage],
-  after: Text?,
-  room: Int,
-) -> Bool {
-  any entries: [Entry] {
-    @are_entries_for(caller, entries) and usage.are_first(found, listings_in(entries), after, room)
-  }
-}
-
-// Returns the first `room` material names after `after`, in the latest declarations of the
-// components that the caller may see.
-pub fn Catalog.materials_in_use(
-  self,
-  caller: SignedIn<Text>,
-  after: Text?,
-  room: Size,
-) -> List<Usage> {
-  claim @are_first_in_use(caller, result, after, room)
-
-  var census = Census(after, room)
-  spec var entries: [Entry] = []
-  keys = @components_for(caller).keys()
-  for done, (supplier, code) in keys {
-    invariant census.after == after and census.room == room
-    invariant entries.size == done and census.counted == listings_in(entries)
-    invariant every i, entry in entries {
-      (entry.supplier, entry.code) == keys[i] and @has_entry(entry)
-    }
-
-    current = @latest(supplier, code)
-    spec before = census.counted
-    spec entries += [
-      Entry {
-        supplier,
-        code,
-        name: @components.row((supplier, code))?.name else "",
-        revision: current,
-      },
-    ]
-    latest = current else continue
-    for at, each in latest.declaration.materials {
-      invariant census.after == after and census.room == room
-      invariant census.counted == before + listings_of(supplier, latest.declaration.materials[..at])
-
-      census.count(each.material, supplier)
-    }
+// Returns the supplier and the code of every component that the caller may see.
+pub fn Catalog.keys_for(self, caller: SignedIn<Text>) -> List<(Text, Text)> {
+  claim result.strictly_sorted((a, b) => a < b)
+  claim every key: (Text, Text) {
+    result.has(key)
+      == (@is_registered(key.0, key.1)
+        and (caller.role == access.designer_role or key.0 == caller.id))
   }
 
-  // The walk gave just the components that the caller may see, in order.
-  prove entries.strictly_sorted((a, b) => (a.supplier, a.code) < (b.supplier, b.code))
+  @components_for(caller).keys()
+}
 
-  // So these entries are the ones that the claim asks for.
-  prove @are_entries_for(caller, entries)
-  census.found
+// This is like `find`, but reads just the latest revision.
+pub fn Catalog.latest_for(self, caller: SignedIn<Text>, supplier: Str, code: Str) -> Revision? {
+  claim if is_competitor(caller.id, caller.role, supplier) { result is none }
+  claim if caller.role == access.designer_role or caller.id == supplier {
+    @is_latest(supplier, code, result)
+  }
+
+  if access.may_see(caller, supplier) { @latest(supplier, code) } else { none }
 }
 
 // Lists a component's declarations, newest first.
@@ -408,50 +348,6 @@ pub spec fn Catalog.agrees_with(self, other: Catalog, supplier: Str) -> Bool {
           == other.declarations.row((supplier, code, number))
       }
     }
-}
-
-// Where two catalogs agree, the supplier's list of materials is the same in both.
-pub proof fn usages_agree(
-  a: Catalog,
-  b: Catalog,
-  caller: SignedIn<Text>,
-  in_a: [Usage],
-  in_b: [Usage],
-  after: Text?,
-  room: Int,
-) {
-  require caller.role == access.supplier_role, a.agrees_with(b, caller.id)
-  require a.are_first_in_use(caller, in_a, after, room),
-    b.are_first_in_use(caller, in_b, after, room)
-  claim identical(in_a, in_b)
-
-  prove every of_a: [Entry] {
-    every of_b: [Entry] {
-      if a.are_entries_for(caller, of_a)
-          and b.are_entries_for(caller, of_b)
-          and usage.are_first(in_a, listings_in(of_a), after, room)
-          and usage.are_first(in_b, listings_in(of_b), after, room) {
-        identical(in_a, in_b)
-      }
-    }
-  } by {
-    entries_agree(a, b, caller, of_a, of_b)
-    usage.has_one_answer(in_a, in_b, listings_in(of_a), after, room)
-  }
-}
-
-proof fn entries_agree(
-  a: Catalog,
-  b: Catalog,
-  caller: SignedIn<Text>,
-  in_a: [Entry],
-  in_b: [Entry],
-) {
-  require caller.role == access.supplier_role, a.agrees_with(b, caller.id)
-  require a.are_entries_for(caller, in_a), b.are_entries_for(caller, in_b)
-  claim identical(in_a, in_b)
-
-  same_members_sorted(in_a, in_b, (x, y) => (x.supplier, x.code) < (y.supplier, y.code))
 }
 
 // Where two catalogs agree, a supplier's walks are proved to have the same rows in both. The store

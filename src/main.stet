@@ -13,7 +13,7 @@ import ./assembly_totals
 import ./components
 import ./declarations
 import ./filing
-import ./material_names
+import ./material_list
 import ./privacy
 import ./report_totals
 import ./reports
@@ -27,7 +27,7 @@ fn add_routes(edit router: http.Router<Text>) {
 
   components.add_routes(edit router)
   declarations.add_routes(edit router)
-  material_names.add_routes(edit router)
+  material_list.add_routes(edit router)
   assemblies.add_routes(edit router)
   assembly_totals.add_routes(edit router)
   reports.add_routes(edit router)

@@ -7,11 +7,10 @@ import ./access
 import ./catalog { Catalog }
 import ./components
 import ./declarations
-import ./material_names
+import ./material_list { MaterialInUse, are_first_in_use }
 import ./materials { Materials }
 import ./names { ComponentId, Title }
 import ./paging { Paging }
-import ./usage { Usage }
 
 // Before you list another route, add its proof below.
 pub const covered_routes: List<Text> = [
@@ -81,7 +80,7 @@ pub fn history_is_private(
   proof_only(identical(in_a, in_b))
 }
 
-pub fn material_names_are_private(
+pub fn material_list_is_private(
   a: Catalog,
   b: Catalog,
   caller: SignedIn<Text>,
@@ -90,22 +89,22 @@ pub fn material_names_are_private(
   claim if differ_only_in_secrets(a, b, caller.id, caller.role) { result }
 
   // Whichever page is asked for, both catalogs find the same names for it.
-  prove every of_a: [Usage] {
-    every of_b: [Usage] {
+  prove every of_a: [MaterialInUse] {
+    every of_b: [MaterialInUse] {
       every after: Text? {
         if differ_only_in_secrets(a, b, caller.id, caller.role)
-            and a.are_first_in_use(caller, of_a, after, paging.limit + 1)
-            and b.are_first_in_use(caller, of_b, after, paging.limit + 1) {
+            and are_first_in_use(a, caller, of_a, after, paging.limit + 1)
+            and are_first_in_use(b, caller, of_b, after, paging.limit + 1) {
           identical(of_a, of_b)
         }
       }
     }
   } by {
-    catalog.usages_agree(a, b, caller, of_a, of_b, after, paging.limit + 1)
+    material_list.lists_agree(a, b, caller, of_a, of_b, after, paging.limit + 1)
   }
 
-  in_a = outcome(() => material_names.list_reply(a, caller, paging))
-  in_b = outcome(() => material_names.list_reply(b, caller, paging))
+  in_a = outcome(() => material_list.list_reply(a, caller, paging))
+  in_b = outcome(() => material_list.list_reply(b, caller, paging))
   proof_only(identical(in_a, in_b))
 }
 
