@@ -1,5 +1,7 @@
 // The suppliers' components and declarations. The tables are private, so other modules can only
 // reach them through these functions, each of which is told who is asking.
+part quotas, proofs/agreement
+
 import error
 import server/http { SignedIn }
 import server/saved_state { Tx }
@@ -8,9 +10,6 @@ import ./access
 import ./materials { Materials }
 import ./names { ComponentId, Title }
 import ./paging { Paging }
-
-const max_components_per_supplier = 10_000
-const max_revisions_per_supplier = 100_000
 
 data Component { name: Title }
 pub data Declaration { declared_at: Moment, materials: Materials }
@@ -297,69 +296,4 @@ pub fn only_own_declarations(before: Catalog, after: Catalog, tx: Tx) -> Bool {
 
 pub fn history_is_fixed(before: Catalog, after: Catalog) -> Bool {
   after.declarations.all_old_rows(before.declarations, _ => false)
-}
-
-pub fn check_quotas(before: Catalog, after: Catalog, edit tx: Tx) {
-  tx.guard_rule(
-    "a supplier's components are within its quota",
-    components_fit_quota(before, after),
-    message: "This supplier has too many components.",
-  )
-
-  tx.guard_rule(
-    "a supplier's declarations are within its quota",
-    revisions_fit_quota(before, after),
-    message: "This supplier has too many revisions.",
-  )
-}
-
-// A quota is for one supplier, since a shared one would reveal how much the others have stored. So
-// these two refuse a change only if its supplier's own rows are over the limit.
-fn components_fit_quota(before: Catalog, after: Catalog) -> Bool {
-  claim result or any key: (Text, Text) {
-    after.components.row(key) != before.components.row(key)
-      and after.components.count_in(:under(key.0)) > 10_000
-  }
-
-  after.components.all_changes(before.components, ((supplier, _), _, _) => {
-    after.components.count_under(supplier) <= max_components_per_supplier
-  })
-}
-
-fn revisions_fit_quota(before: Catalog, after: Catalog) -> Bool {
-  claim result or any key: (Text, Text, Int) {
-    after.declarations.row(key) != before.declarations.row(key)
-      and after.declarations.count_in(:under(key.0)) > 100_000
-  }
-
-  after.declarations.all_changes(before.declarations, ((supplier, _, _), _, _) => {
-    after.declarations.count_under(supplier) <= max_revisions_per_supplier
-  })
-}
-
-// Whether both have the same rows under this supplier's name. Their other rows may be anything.
-pub spec fn Catalog.agrees_with(self, other: Catalog, supplier: Str) -> Bool {
-  (every code: Text {
-    @components.row((supplier, code)) == other.components.row((supplier, code))
-  })
-    and every code: Text {
-      every number: Int {
-        @declarations.row((supplier, code, number))
-          == other.declarations.row((supplier, code, number))
-      }
-    }
-}
-
-// Where two catalogs agree, a supplier's walks are proved to have the same rows in both. The store
-// doesn't claim that it then cuts the same page from them, so the privacy proof has to suppose it.
-pub spec fn Catalog.pages_as(
-  self,
-  other: Catalog,
-  caller: SignedIn<Text>,
-  id: ComponentId,
-  paging: Paging,
-) -> Bool {
-  identical(@page_of_components(caller, paging), other.page_of_components(caller, paging))
-    and (id.supplier != caller.id
-      or identical(@page_of_revisions(id, paging), other.page_of_revisions(id, paging)))
 }
