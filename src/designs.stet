@@ -122,6 +122,11 @@ pub fn Designs.list(self, _: Designer, paging: Paging) -> store.Page<(Text, Asse
   @assemblies.all().page<(Text, Assembly)>(paging.from, paging.limit, (id, row) => (id, row))
 }
 
+// The refusal of a line, in a design or a draft, whose id isn't an assembly's.
+pub fn unknown_assembly(field: Str) -> error.Error {
+  error.with_field(error.new(422, "isn't an assembly", code: "unknown_assembly"), field)
+}
+
 // Fails with a 422 that names the first line that the assembly can't have.
 fn Designs.check_lines(self, tx: Tx, catalog: Catalog, assembly: Assembly) {
   claim if succeeds { @has_parts_for(catalog, assembly) }
@@ -135,11 +140,7 @@ fn Designs.check_lines(self, tx: Tx, catalog: Catalog, assembly: Assembly) {
   }
 
   for at, line in assembly.assemblies {
-    inner = @assemblies.get(line.id) else {
-      unknown = error.new(422, "isn't an assembly", code: "unknown_assembly")
-      fail error.with_field(unknown, "assemblies[{at}]")
-    }
-
+    inner = @assemblies.get(line.id) else fail unknown_assembly("assemblies[{at}]")
     if not assembly.level.can_hold(inner.level) {
       too_high = error.new(422, "is of a higher level than this one", code: "higher_level")
       fail error.with_field(too_high, "assemblies[{at}]")

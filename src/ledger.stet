@@ -7,7 +7,7 @@ import server/saved_state { Tx }
 import server/store
 import ./access { Designer }
 import ./catalog { Catalog }
-import ./designs { AssemblyLine, Designs, Level }
+import ./designs { AssemblyLine, Designs, Level, unknown_assembly }
 import ./names { Code, ComponentId, Title }
 import ./paging { Paging }
 import ./summaries { Summary }
@@ -120,10 +120,7 @@ fn Draft.check_lines(self, tx: Tx, designs: Designs, catalog: Catalog) {
 
   check_repeats(@pins)
   for at, line in @shipments {
-    if not designs.has(tx, line.id) {
-      unknown = error.new(422, "isn't an assembly", code: "unknown_assembly")
-      fail error.with_field(unknown, "shipments[{at}]")
-    }
+    if not designs.has(tx, line.id) { fail unknown_assembly("shipments[{at}]") }
   }
 
   for at, pin in @pins {

@@ -44,6 +44,7 @@ fn main() {
   http_config = http.Config {
     max_body: 262_144,
     // Any write may have to rewrite a part of the journal, and that can hold 64 MiB of totals.
+    // The largest totals and the longest list of materials need more than the usual 250 ms too.
     cpu: 1s,
     staff_role: access.designer_role,
     logged_params: ["supplier", "code", "id"],

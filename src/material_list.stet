@@ -12,11 +12,7 @@ import ./materials { Material }
 import ./paging { PageReply, Paging }
 import ./state { database }
 
-pub fn add_routes(edit router: http.Router<Text>) {
-  // Each page reads every latest declaration. For 10,000 of the longest, that takes about 250 ms,
-  // and past its limit a read has to wait behind other work.
-  router.with(http.Options { cpu: 1s }, group => group.read("GET /materials", list))
-}
+pub fn add_routes(edit router: http.Router<Text>) { router.read("GET /materials", list) }
 
 // An item of the list.
 pub data MaterialInUse is Json { material: Text, components: Int, suppliers: List<Text> }
@@ -63,7 +59,7 @@ fn name_in(cursor: Str) -> Text? {
 }
 
 // Returns the first `room` material names after `after`, in the latest declarations of the
-// components that the caller may see.
+// components that the caller may see. It reads all of those, for each page.
 fn materials_in_use(
   catalog: Catalog,
   caller: SignedIn<Text>,

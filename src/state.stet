@@ -24,6 +24,8 @@ pub proof fn new_state_makes_sense() { claim State {}.makes_sense() }
 
 pub State is saved_state.Stored {
   fn rules(before: State, after: State, edit tx: Tx) {
+    // Every rule is checked on every change. These six are also proved for every route, which is
+    // what `keeps_rule` adds. Each holds whatever was stored before, and whoever is calling.
     (was, now) = (before.catalog, after.catalog)
     own_components = catalog.only_own_components(was, now, tx)
     kept_own_components =
@@ -52,7 +54,13 @@ pub State is saved_state.Stored {
       tx.keeps_rule("a report is filed along with its complete totals", filed_are_complete)
     proved require kept_complete
 
+    // An honest request can go over a quota, and it's this check that refuses it. So there's
+    // nothing to prove, and it uses `guard_rule`.
     catalog.check_quotas(was, now, edit tx)
+
+    // These use `guard_rule` too. A proof can't tell from a route's `Designer` what `tx.role` is,
+    // so that only designers make these changes is just checked. The others are there so that
+    // designs and drafts make sense, which the last step proves of all the rows at once.
     designs.check_rules(before.designs, after.designs, after.catalog, edit tx)
     ledger.check_rules(before.ledger, after.ledger, before.designs, after.designs, now, edit tx)
 

@@ -12,9 +12,9 @@ import ./meaning { in_all }
 import ./state { State }
 import ./totals { Bill, Tally, Totals }
 
-// This is enough for a design that uses a supplier's whole quota, with no two materials alike. Its
-// reply is over 100 MB, and copying that out of the read counts against `cpu`.
-pub const limits = http.Options { memory: 1 << 30, cpu: 1s }
+// A route that makes a summary needs these. They're enough for a design that uses a supplier's
+// whole quota, with no two materials alike, whose reply is over 100 MB.
+pub const limits = http.Options { memory: 1 << 30 }
 
 pub data MaterialFigures { material: Text, figures: Flat<Figures> }
 pub data Breakdown { overall: Flat<Figures>, materials: List<MaterialFigures> }
