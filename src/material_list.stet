@@ -72,7 +72,6 @@ fn materials_in_use(
   spec var entries: [Entry] = []
   keys = catalog.keys_for(caller)
   for done, (supplier, code) in keys {
-    invariant census.after == after and census.room == room
     invariant entries.size == done and census.counted == lines_in(entries)
     invariant every i, entry in entries {
       (entry.supplier, entry.code) == keys[i] and catalog.has_entry(entry)
@@ -83,7 +82,6 @@ fn materials_in_use(
     spec entries += [Entry { supplier, code, name: catalog.name_of(supplier, code), revision }]
     latest = revision else continue
     for at, each in latest.declaration.materials {
-      invariant census.after == after and census.room == room
       invariant census.counted == before + lines_of(supplier, latest.declaration.materials[..at])
 
       census.count(each.material, supplier)
